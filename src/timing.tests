@@ -1,0 +1,22 @@
+fn lengths(notes: Str, tempo: Tempo) -> List<Int> {
+  cues(tune.parse(notes), tempo).map(cue => Int(cue.ms))
+}
+
+expect lengths("C D:2 r:1/2 E:1/3", 100) == [600, 1200, 300, 200]
+
+test "a hurried tune is slowed, and keeps its rhythm" {
+  expect lengths("C:1/4 D r:2", 1000) == [150, 600, 1200]
+  expect lengths("C:1e-9 D:2e-9", 100) == [150, 300]
+}
+
+test "a short rest slows nothing" { expect lengths("C r:1/100 D", 100) == [600, 6, 600] }
+
+test "a tune has to fit in a WAV" {
+  expect lengths("C:359 r", 1).sum() == 21_600_000
+  expect lengths(each("C:360 r", "C:1e300", "C:1e-320 D"), 1) fails TooLong {}
+}
+
+test "no note is ever hurried" (steps: List<Step>, tempo: Tempo) {
+  timed = cues(steps, tempo) catch _ { return }
+  expect timed.all(cue => cue.pitch is none or cue.ms >= 150)
+}
