@@ -18,3 +18,24 @@ test "a mistake in the tune is named" with scenarios {
     }
   })
 }
+
+test "the heads are introduced, from low to high" with scenarios {
+  with_tool(() => {
+    lines = run_command("G C G").stderr.lines().map(line => Text(line))
+    expect lines[0].ends_with("one neck, 2 heads.")
+    expect lines[1].starts_with("  C4  Mitten, who is ") and lines[1].contains("has 1 note")
+    expect lines[2].starts_with("  G4  Little Fennel, who is ") and lines[2].contains("has 2 notes")
+  })
+}
+
+test "a slowed tune says so, and an impossible tempo or length is refused" with scenarios {
+  with_tool(() => {
+    expect run_command("C:1/4 --tempo 200").stderr.contains("takes it at 100 beats a minute")
+    expect not run_command("C:1/4 --tempo 100").stderr.contains("hurried")
+    expect run_command("C --tempo 0").exit_code == 2
+    expect run_command("C:1e9") == CommandResult {
+      exit_code: 2,
+      stderr: "hydra: that would take over six hours to sing, and wouldn't fit in a WAV\n",
+    }
+  })
+}

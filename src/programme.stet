@@ -1,0 +1,26 @@
+// What the listener is told about the fitting.
+import ./fitting { Fitting }
+import ./heads
+import ./timing { Tempo }
+import ./tune { Step }
+
+pub fn notes(steps: [Step], tempo: Tempo, fitting: Fitting, seed: Int) -> Text {
+  var lines: List<Text> = [
+    "One pullover, one neck, {fitting.heads.size.with_noun("head", "heads")}.",
+  ]
+  for pitch in fitting.heads {
+    head = heads.hatch(pitch, seed)
+    turns = fitting.collar.turns.count(turn => turn.head == pitch).with_noun("note", "notes")
+    lines.push(
+      "  {tune.pitch_name(pitch).pad_end(3)} {head.name}, who is {head.temper}, has {turns}."
+    )
+  }
+
+  lines.push("The tune: {tune.written(steps)}")
+  sung_at = timing.gentle_tempo(steps, tempo)
+  if sung_at < F64(tempo) {
+    lines.push("The hydra won't be hurried, and takes it at {sung_at.round_to(1)} beats a minute.")
+  }
+
+  lines.join("\n")
+}
