@@ -7,8 +7,9 @@ import ./tune { Pitch }
 // The heads hum by themselves for this long before the first note.
 const prelude_ms = 2400
 
-// From bedtime to silence.
+// From bedtime to the end, of which the last part is silent.
 const falling_asleep_ms = 8000
+const silence_ms = 600
 
 pub type Fitting {
   pub readonly heads: List<Pitch>,
@@ -83,4 +84,21 @@ pub fn plan(cues: [Cue]) -> Fitting {
 pub proof fn it_ends_with_every_head_inside(fitting: Fitting, head: Pitch, now: Size) {
   require now >= fitting.bedtime
   claim fitting.collar.reach(head, now) == -approach_ms
+}
+
+// Where a head is and what it's doing. Each part moves smoothly between 0 and 1.
+pub data Pose {
+  presence: F64,  // 0 before it wakes, and again once it's too deeply asleep to hear
+}
+
+// Goes from 0 to 1 as `elapsed` goes from 0 to `length`, and starts and stops gently.
+fn ease(elapsed: Int, length: Int) -> F64 {
+  part = F64(elapsed.clamp(0, length)) / F64(length)
+  part * part * (3.0 - 2.0 * part)
+}
+
+pub fn Fitting.pose(self, head: Pitch, now: Size) -> Pose {
+  // The heads wake from low to high, so the chord builds up from the bottom.
+  wakes_at = 1000 * @heads.partition_point(other => other < head) / @heads.size
+  Pose { presence: ease(now - wakes_at, 900) * ease(@end() - silence_ms - now, 3000) }
 }

@@ -1,7 +1,8 @@
-// The command: reads the options, and reports on the fitting.
+// The command: reads the options, saves the WAV and introduces the heads.
 import cli
 import io
 import ./fitting
+import ./hydra
 import ./programme
 import ./timing
 import ./tune
@@ -11,18 +12,26 @@ data Options {
   notes: List<Text>,         // the tune, as in "C E G:2 r:1/2 Bb3"
   seed: Int = 1,             // picks the heads' characters
   tempo: timing.Tempo = 88,  // beats a minute
+  out: cli.FileOrDash?,      // where to save the WAV, if not hydra.wav, or - to print it
 }
 
-Options is cli.Cli { notes as "NOTE", seed as "-s --seed", tempo as "-t --tempo" }
+Options is cli.Cli {
+  notes as "NOTE", seed as "-s --seed", tempo as "-t --tempo", out as "-o --out"
+}
 
 fn run(options: Options) {
   steps = tune.parse(options.notes.join(" "))
   plan = fitting.plan(timing.cues(steps, options.tempo))
+  path: Path? = if options.out is some(out) { out.path() } else { "hydra.wav" }
+  io.save_or_print(path, add => hydra.record(plan, options.seed, add))
   io.print_error(programme.notes(steps, options.tempo, plan, options.seed))
 }
 
 fn main() -> u8 {
   options = cli.read<Options>("hydra") catch e { return cli.report(e) }
-  run(options) catch e { return io.report(2, "hydra: {e}") }
+  run(options) catch e {
+    return io.report(if e is io.Error(_) { 1 } else { 2 }, "hydra: {e}")
+  }
+
   0
 }

@@ -1,5 +1,5 @@
 // These tests run the real main on a simulated machine.
-import server/scenarios { CommandResult, run_command }
+import server/scenarios { CommandResult, read_file_bytes, run_command }
 
 fn with_tool(scene: fn()) { scenarios.run(main, autostart: false, scene) }
 
@@ -37,5 +37,15 @@ test "a slowed tune says so, and an impossible tempo or length is refused" with 
       exit_code: 2,
       stderr: "hydra: that would take over six hours to sing, and wouldn't fit in a WAV\n",
     }
+  })
+}
+
+test "the WAV is saved as hydra.wav, or where -o says" with scenarios {
+  with_tool(() => {
+    expect run_command("C").exit_code == 0 and run_command("C -o again.wav").exit_code == 0
+    bytes = read_file_bytes("hydra.wav") else []
+    expect bytes.starts_with("RIFF") and bytes.le32(4) == u32(bytes.size - 8)
+    expect read_file_bytes("again.wav") == bytes
+    expect run_command("C -o nowhere/c.wav").exit_code == 1
   })
 }

@@ -3,5 +3,12 @@
 set -eu
 
 "$PROGRAM" --help | grep -q usage
-"$PROGRAM" c e g 2> said
-grep -q 'C4 E4 G4' said
+
+# The same request gives the same bytes, saved or printed, and another seed gives others.
+"$PROGRAM" c e g
+"$PROGRAM" c e g -o - | cmp - hydra.wav
+"$PROGRAM" c e g --seed 2 -o other.wav
+if cmp -s other.wav hydra.wav; then
+  echo "the seed changed nothing"
+  exit 1
+fi

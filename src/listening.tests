@@ -1,0 +1,36 @@
+// An ear for the tests. It measures a WAV's bytes, and knows nothing of how they were made.
+import math { tau }
+
+pub data Recording { left: List<F64>, right: List<F64> }
+
+pub fn decode(bytes: [u8]) -> Recording {
+  var left = List<F64>(), right = List<F64>()
+  for at in 44..bytes.size by 4 {
+    left.push(F64(i16.wrap(bytes.load_le16(at))) / 32767.0)
+    right.push(F64(i16.wrap(bytes.load_le16(at + 2))) / 32767.0)
+  }
+
+  Recording { left, right }
+}
+
+pub fn Recording.part(self, from_ms: Int, to_ms: Int) -> Recording {
+  Recording { left: @left[from_ms * 48..to_ms * 48], right: @right[from_ms * 48..to_ms * 48] }
+}
+
+pub fn Recording.mono(self) -> List<F64> {
+  List.filled_by(@left.size, at => (@left[at] + @right[at]) / 2.0)
+}
+
+pub fn loudness(samples: [F64]) -> F64 { (math.dot(samples, samples) / F64(samples.size)).sqrt() }
+
+// The amplitude of one frequency, through a Hann window.
+pub fn amplitude(samples: [F64], hertz: F64) -> F64 {
+  var real = 0.0, imaginary = 0.0
+  for at, sample in samples {
+    windowed = sample * (1.0 - (tau * F64(at) / F64(samples.size)).cos())
+    real += windowed * (tau * hertz * F64(at) / 48_000.0).cos()
+    imaginary += windowed * (tau * hertz * F64(at) / 48_000.0).sin()
+  }
+
+  2.0 * real.hypot(imaginary) / F64(samples.size)
+}

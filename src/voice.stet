@@ -1,0 +1,72 @@
+// A head's voice: one cycle of each sound that it can make. They're all built once, from harmonics
+// of its one pitch, and in step with each other, so that any blend of them is the same voice.
+import math { tau }
+import random
+import ./heads { Head }
+import ./tune
+
+pub type Sound = hum
+
+const cycle_size = 2048
+const sines: List<F64> = List.filled_by(cycle_size, at => (tau * F64(at) / F64(cycle_size)).sin())
+
+// There are no harmonics above this, which keeps every voice soft and far from aliasing.
+const highest_hertz = 5500.0
+
+// The last point repeats the first, so that `at` can always look one ahead.
+pub type Wave { points: List<F64> }
+
+// `phase` is the fraction of a cycle, from 0 up to 1.
+pub fn Wave.at(self, phase: F64) -> F64 {
+  place = phase * F64(cycle_size)
+  index = place.to_int(0, cycle_size - 1) else panic("a phase stays inside its cycle")
+  @points[index] + (@points[index + 1] - @points[index]) * (place - F64(index))
+}
+
+// A peak of height 1 at `center`, which has fallen by half at `width` to either side.
+fn resonance(hertz: F64, center: F64, width: F64) -> F64 {
+  1.0 / (1.0 + ((hertz - center) / width).powi(2))
+}
+
+// How much of a frequency gets through wool that starts to muffle at `cutoff`.
+fn muffled(hertz: F64, cutoff: F64) -> F64 { 1.0 / (1.0 + (hertz / cutoff).powi(4)).sqrt() }
+
+// The strength of a harmonic in one of a head's sounds.
+fn strength(head: Head, sound: Sound, harmonic: Int) -> F64 {
+  hertz = tune.hertz(head.pitch) * F64(harmonic)
+  in_mouth = hertz / head.temper.throat
+  shaped = match sound {
+    :hum => (0.6 + resonance(in_mouth, 270.0, 180.0)) * muffled(hertz, 800.0)
+  }
+
+  shaped / F64(harmonic).pow(head.temper.softness)
+}
+
+// Every wave has an RMS of 1, so the mix alone decides how loud a sound is.
+fn wave(head: Head, sound: Sound) -> Wave {
+  harmonics = (highest_hertz / tune.hertz(head.pitch)).to_int() else panic("a pitch is above zero")
+  strengths = List.filled_by(harmonics, at => strength(head, sound, at + 1))
+  rms = (math.dot(strengths, strengths) / 2.0).sqrt()
+
+  // Scattering the harmonics' phases keeps the peaks low. Each sound scatters them the same way.
+  var rng = random.new(head.seed), points = List.filled(cycle_size + 1, 0.0)
+  for index, amount in strengths {
+    offset = rng.below(cycle_size)
+    for at, edit point in points {
+      point += amount / rms * sines[(at * (index + 1) + offset) % cycle_size]
+    }
+  }
+
+  Wave { points }
+}
+
+// A wave for each of `Sound.all`.
+pub fn waves(head: Head) -> List<Wave> { Sound.all.map(sound => wave(head, sound)) }
+
+test "every sound of every head is equally loud, and joins up with itself" {
+  for each_wave in waves(heads.hatch(each(21, 45, 60, 84, 108), 1)) {
+    cycle = each_wave.points[..cycle_size]
+    expect (math.dot(cycle, cycle) / F64(cycle_size)).is_near(1.0, 1e-9)
+    expect each_wave.points[cycle_size] == cycle[0]
+  }
+}

@@ -1,0 +1,57 @@
+// Sound, and its form in a WAV file: 16-bit stereo at 48 kHz.
+
+pub const frames_per_ms = 48
+pub const frames_per_second = frames_per_ms * 1000
+
+const bytes_per_frame = 4
+
+// One millisecond of one channel. Full scale is 1.
+pub type Samples = [F64; frames_per_ms]
+
+// One millisecond of sound.
+pub data Block { left: Samples = [0.0; frames_per_ms], right: Samples = [0.0; frames_per_ms] }
+
+// The 44 bytes that start a file with this much sound in it.
+pub fn header(ms: Size) -> List<u8> {
+  data_size = ms * frames_per_ms * bytes_per_frame
+  var bytes = copy "RIFF".bytes
+  bytes.put_le32(u32(36 + data_size))
+  bytes.extend("WAVEfmt ")
+  bytes.put_le32(16)  // the size of the format
+  bytes.put_le16(1)   // plain samples
+  bytes.put_le16(2)   // channels
+  bytes.put_le32(frames_per_second)
+  bytes.put_le32(frames_per_second * bytes_per_frame)
+  bytes.put_le16(bytes_per_frame)
+  bytes.put_le16(16)  // bits in a sample
+  bytes.extend("data")
+  bytes.put_le32(u32(data_size))
+  bytes
+}
+
+fn quantized(sample: F64) -> u16 {
+  u16.wrap((sample * 32767.0).round_half_even().to_int_clamped(-32767, 32767))
+}
+
+pub fn Block.encoded(self) -> [u8; frames_per_ms * bytes_per_frame] {
+  var bytes = [u8(0); frames_per_ms * bytes_per_frame]
+  for at in 0..frames_per_ms {
+    bytes.store_le16(at * bytes_per_frame, quantized(@left[at]))
+    bytes.store_le16(at * bytes_per_frame + 2, quantized(@right[at]))
+  }
+
+  bytes
+}
+
+test "the header counts the sound that follows it" {
+  bytes = header(1000)
+  expect bytes.size == 44 and bytes.le32(4) == 192_036 and bytes.le32(40) == 192_000
+}
+
+test "frames are signed, little-endian and left first" {
+  var block = Block {}
+  block.left[0] = 1.0
+  block.right[0] = -1.0
+  block.right[1] = 0.5
+  expect block.encoded()[..8] == [0xff, 0x7f, 0x01, 0x80, 0, 0, 0, 0x40]
+}
