@@ -7,6 +7,9 @@ import ./tune { Pitch }
 // The heads hum by themselves for this long before the first note.
 const prelude_ms = 2400
 
+// From the collar's rim to the open air.
+const pop_ms = 55
+
 // From bedtime to the end, of which the last part is silent.
 const falling_asleep_ms = 8000
 const silence_ms = 600
@@ -89,6 +92,9 @@ pub proof fn it_ends_with_every_head_inside(fitting: Fitting, head: Pitch, now: 
 // Where a head is and what it's doing. Each part moves smoothly between 0 and 1.
 pub data Pose {
   presence: F64,  // 0 before it wakes, and again once it's too deeply asleep to hear
+  up: F64,        // 1 at the collar's rim, and beyond it
+  out: F64,       // above 0 only when it's through the collar
+  basking: F64,   // nears 1 in the middle of a long note
 }
 
 // Goes from 0 to 1 as `elapsed` goes from 0 to `length`, and starts and stops gently.
@@ -100,5 +106,11 @@ fn ease(elapsed: Int, length: Int) -> F64 {
 pub fn Fitting.pose(self, head: Pitch, now: Size) -> Pose {
   // The heads wake from low to high, so the chord builds up from the bottom.
   wakes_at = 1000 * @heads.partition_point(other => other < head) / @heads.size
-  Pose { presence: ease(now - wakes_at, 900) * ease(@end() - silence_ms - now, 3000) }
+  reach = @collar.reach(head, now)
+  Pose {
+    presence: ease(now - wakes_at, 900) * ease(@end() - silence_ms - now, 3000),
+    up: ease(reach + approach_ms, approach_ms),
+    out: ease(reach, pop_ms),
+    basking: ease(reach - pop_ms, 300),
+  }
 }

@@ -1,4 +1,4 @@
-import ./listening { Recording, amplitude, loudness }
+import ./listening { Recording, amplitude, brightness, loudness }
 import ./timing
 import ./tune
 
@@ -18,4 +18,22 @@ test "all the heads hum together, each at its own pitch" {
   }
 
   expect loudness(chord) < 0.1
+}
+
+test "a head brightens and swells on its way up the collar, and dulls on its way back" {
+  sound = listen(fitting_for("A3:2"))  // It's out from 2400 to 3400.
+  stages = [2000, 2360, 2900, 3400, 3800].map(at => sound.part(at, at + 40).mono())
+  bright = stages.map(stage => brightness(stage))
+  expect bright[0] < bright[1] < bright[2] and bright[2] > bright[3] > bright[4]
+  expect bright[2] > 2.0 * bright[0]
+  expect loudness(stages[2]) > 2.0 * max(loudness(stages[0]), loudness(stages[4]))
+}
+
+test "the strongest pitch during each note is that note" {
+  plan = fitting_for(each("E D C D E E E:2", "C:1/2 C# D:1/2 G r G:1/2 F#", "C2 C7 G2 G5 A3"))
+  sound = listen(plan)
+  for turn in plan.collar.turns {
+    note = sound.part(turn.start, turn.end).mono()
+    expect plan.heads.max_by(pitch => amplitude(note, tune.hertz(pitch))) == turn.head
+  }
 }

@@ -34,3 +34,9 @@ pub fn amplitude(samples: [F64], hertz: F64) -> F64 {
 
   2.0 * real.hypot(imaginary) / F64(samples.size)
 }
+
+// The RMS frequency, in hertz, which is higher for a brighter sound.
+pub fn brightness(samples: [F64]) -> F64 {
+  slopes = List.filled_by(samples.size - 1, at => samples[at + 1] - samples[at])
+  loudness(slopes) / loudness(samples) * 48_000.0 / tau
+}

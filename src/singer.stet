@@ -9,6 +9,10 @@ import ./wav { Block, Samples, frames_per_ms, frames_per_second }
 // The RMS of all the heads humming together.
 const chord_level = 0.075
 
+// The RMS of one head at the collar's rim, and then out of it.
+const murmur_level = 0.075
+const aah_level = 0.2
+
 // How loud each of `Sound.all` is, and how much of the head each speaker gets.
 data Blend {
   levels: [F64; Sound.all.size] = [0.0; Sound.all.size],
@@ -21,7 +25,9 @@ pub type Singer {
   waves: List<Wave>,
   hertz: F64,
   hum_level: F64,
+  solo_gain: F64,
   phase: F64 = 0.0,
+  relaxed: F64 = 0.0,       // lags behind the pose's `out`, so it's low just after a pop
   blend: Blend = Blend {},  // as it was at the end of the last block
 }
 
@@ -29,9 +35,10 @@ pub type Singer {
 pub fn Singer.new(head: Head, share: F64) -> Singer {
   hertz = tune.hertz(head.pitch)
 
-  // A high hum would whistle above the rest, so it's softer.
+  // High voices carry further, so they hold back, most of all in the chord.
   hum_level = chord_level * (share * min(1.0, 400.0 / hertz)).sqrt()
-  Singer { head, waves: voice.waves(head), hertz, hum_level }
+  solo_gain = min(1.0, 600.0 / hertz).pow(0.3)
+  Singer { head, waves: voice.waves(head), hertz, hum_level, solo_gain }
 }
 
 fn mix(from: F64, to: F64, part: F64) -> F64 { from + (to - from) * part }
@@ -41,11 +48,27 @@ fn progress(frame: Int) -> F64 { F64(frame + 1) / F64(frames_per_ms) }
 
 fn Singer.blend_for(self, pose: Pose, seconds: F64) -> Blend {
   breath = (tau * (seconds / @head.breath_seconds + @head.nook)).sin()
+  in_collar = pose.up * pose.up
+  pop = 1.0 + 0.3 * (1.0 - @relaxed)
   var blend = Blend {}
-  blend.levels[Int(Sound.hum)] = @hum_level * pose.presence * (1.0 + 0.2 * breath)
+  for sound in Sound.all {
+    blend.levels[Int(sound)] = pose.presence * match sound {
+      :hum => @hum_level * (1.0 - in_collar) * (1.0 + 0.2 * breath)
+      :murmur => murmur_level * @solo_gain * in_collar * (1.0 - pose.out)
+      :aah => aah_level * @solo_gain * pose.out * pop
+    }
+  }
 
-  angle = (@head.nook + 1.0) * pi / 4.0
+  // The collar is in the middle.
+  angle = (mix(@head.nook, 0.0, pose.up) + 1.0) * pi / 4.0
   Blend { ..blend, left: angle.cos(), right: angle.sin() }
+}
+
+// A head wobbles evenly around its own pitch, and only once it's enjoying a long note.
+fn Singer.hertz_for(self, pose: Pose, seconds: F64) -> F64 {
+  if pose.basking == 0.0 { return @hertz }
+  cents = @head.temper.wobble * pose.basking * (tau * @head.temper.vibrato * seconds).sin()
+  @hertz * (cents / 1200.0).exp2()
 }
 
 // Moves the voice on by one block, and returns its phase at each frame.
@@ -63,8 +86,9 @@ fn Singer.advance(edit self, hertz: F64) -> Samples {
 // Adds the next millisecond of this head's voice to the block. Every level slides from its last
 // value to its new one, so that nothing clicks.
 pub fn Singer.sing(edit self, pose: Pose, seconds: F64, edit block: Block) {
+  @relaxed = mix(@relaxed, pose.out, 0.008)
   blend = @blend_for(pose, seconds)
-  phases = @advance(@hertz)
+  phases = @advance(@hertz_for(pose, seconds))
   var samples = [0.0; frames_per_ms]
   for sound, wave in @waves {
     (from, to) = (@blend.levels[sound], blend.levels[sound])

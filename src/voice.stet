@@ -5,7 +5,10 @@ import random
 import ./heads { Head }
 import ./tune
 
-pub type Sound = hum
+pub type Sound =
+  | hum     // deep inside the wool
+  | murmur  // in the collar, with its lips just parting
+  | aah     // out in the air
 
 const cycle_size = 2048
 const sines: List<F64> = List.filled_by(cycle_size, at => (tau * F64(at) / F64(cycle_size)).sin())
@@ -31,12 +34,26 @@ fn resonance(hertz: F64, center: F64, width: F64) -> F64 {
 // How much of a frequency gets through wool that starts to muffle at `cutoff`.
 fn muffled(hertz: F64, cutoff: F64) -> F64 { 1.0 / (1.0 + (hertz / cutoff).powi(4)).sqrt() }
 
+// The resonances of an open mouth.
+fn open_vowel(hertz: F64) -> F64 {
+  0.16 * muffled(hertz, 3400.0)
+    + resonance(hertz, 760.0, 130.0)
+    + 0.8 * resonance(hertz, 1180.0, 140.0)
+    + 0.55 * resonance(hertz, 2750.0, 190.0)
+    + 0.25 * resonance(hertz, 3500.0, 220.0)
+}
+
 // The strength of a harmonic in one of a head's sounds.
 fn strength(head: Head, sound: Sound, harmonic: Int) -> F64 {
   hertz = tune.hertz(head.pitch) * F64(harmonic)
   in_mouth = hertz / head.temper.throat
   shaped = match sound {
     :hum => (0.6 + resonance(in_mouth, 270.0, 180.0)) * muffled(hertz, 800.0)
+    :murmur =>
+      (0.5 + resonance(in_mouth, 480.0, 200.0) + open_vowel(in_mouth)) * muffled(hertz, 1600.0)
+
+    // The fundamental is kept strong, so that the tune is easy to follow in any octave.
+    :aah => open_vowel(in_mouth) + if harmonic == 1 { 0.2 } else { 0.0 }
   }
 
   shaped / F64(harmonic).pow(head.temper.softness)
