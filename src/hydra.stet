@@ -1,14 +1,15 @@
 // The whole creature: performs a fitting, a millisecond at a time.
 import ./fitting { Fitting }
 import ./heads
+import ./knit { Knit }
 import ./singer { Singer }
 import ./wav { Block }
 
 pub type Hydra { singers: List<Singer> }
 
-pub fn Hydra.new(fitting: Fitting, seed: Int) -> Hydra {
+pub fn Hydra.new(fitting: Fitting, knit: Knit, seed: Int) -> Hydra {
   share = 1.0 / F64(fitting.heads.size)
-  Hydra { singers: fitting.heads.map(pitch => Singer(heads.hatch(pitch, seed), share)) }
+  Hydra { singers: fitting.heads.map(pitch => Singer(heads.hatch(pitch, seed), knit, share)) }
 }
 
 // The sound of the millisecond that ends at `now`.
@@ -22,8 +23,8 @@ pub fn Hydra.perform(edit self, fitting: Fitting, now: Size) -> Block {
 }
 
 // Passes the fitting's WAV to `add` in pieces, so that a long one takes no more memory.
-pub fn record<E>(fitting: Fitting, seed: Int, add: fn([u8]) fails E) {
-  var hydra = Hydra(fitting, seed)
+pub fn record<E>(fitting: Fitting, knit: Knit, seed: Int, add: fn([u8]) fails E) {
+  var hydra = Hydra(fitting, knit, seed)
   add(wav.header(fitting.end()))
   for now in 1..=fitting.end() { add(hydra.perform(fitting, now).encoded()) }
 }

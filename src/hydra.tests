@@ -4,9 +4,9 @@ import ./tune
 
 fn fitting_for(notes: Str) -> Fitting { fitting.plan(timing.cues(tune.parse(notes), 120)) }
 
-fn listen(plan: Fitting) -> Recording {
+fn listen(plan: Fitting, wool: Knit = :jersey) -> Recording {
   var bytes = List<u8>()
-  record(plan, 1, piece => bytes.extend(piece))
+  record(plan, wool, 1, piece => bytes.extend(piece))
   listening.decode(bytes)
 }
 
@@ -29,11 +29,26 @@ test "a head brightens and swells on its way up the collar, and dulls on its way
   expect loudness(stages[2]) > 2.0 * max(loudness(stages[0]), loudness(stages[4]))
 }
 
-test "the strongest pitch during each note is that note" {
+test "in every knit, the strongest pitch during each note is that note" {
+  set_time_limit(120s)
   plan = fitting_for(each("E D C D E E E:2", "C:1/2 C# D:1/2 G r G:1/2 F#", "C2 C7 G2 G5 A3"))
-  sound = listen(plan)
+  sound = listen(plan, each(Knit.all))
   for turn in plan.collar.turns {
     note = sound.part(turn.start, turn.end).mono()
     expect plan.heads.max_by(pitch => amplitude(note, tune.hertz(pitch))) == turn.head
   }
+}
+
+test "each knit muffles the chord more than the last, and the rib makes it purr" {
+  plan = fitting_for("A3 C#4 E4")
+  chords = Knit.all.map(wool => listen(plan, wool).part(1700, 2180).mono())
+  bright = chords.map(chord => brightness(chord))
+  for at in 1..bright.size { expect bright[at] < 0.9 * bright[at - 1] }
+
+  // A purr is a flutter in the sound's power.
+  flutters = chords.map(chord => {
+    amplitude(chord.map(sample => sample * sample), 25.0) / loudness(chord).powi(2)
+  })
+
+  expect flutters[Int(Knit.lace)] < 0.1 and flutters[Int(Knit.rib)] > 1.0
 }

@@ -3,6 +3,7 @@ import cli
 import io
 import ./fitting
 import ./hydra
+import ./knit { Knit }
 import ./programme
 import ./timing
 import ./tune
@@ -11,20 +12,25 @@ import ./tune
 data Options {
   notes: List<Text>,         // the tune, as in "C E G:2 r:1/2 Bb3"
   seed: Int = 1,             // picks the heads' characters
+  knit: Knit = :jersey,      // the wool, from airiest to thickest
   tempo: timing.Tempo = 88,  // beats a minute
   out: cli.FileOrDash?,      // where to save the WAV, if not hydra.wav, or - to print it
 }
 
 Options is cli.Cli {
-  notes as "NOTE", seed as "-s --seed", tempo as "-t --tempo", out as "-o --out"
+  notes as "NOTE",
+  seed as "-s --seed",
+  knit as "-k --knit",
+  tempo as "-t --tempo",
+  out as "-o --out"
 }
 
 fn run(options: Options) {
   steps = tune.parse(options.notes.join(" "))
   plan = fitting.plan(timing.cues(steps, options.tempo))
   path: Path? = if options.out is some(out) { out.path() } else { "hydra.wav" }
-  io.save_or_print(path, add => hydra.record(plan, options.seed, add))
-  io.print_error(programme.notes(steps, options.tempo, plan, options.seed))
+  io.save_or_print(path, add => hydra.record(plan, options.knit, options.seed, add))
+  io.print_error(programme.notes(steps, options.tempo, plan, options.knit, options.seed))
 }
 
 fn main() -> u8 {

@@ -49,3 +49,12 @@ test "the WAV is saved as hydra.wav, or where -o says" with scenarios {
     expect run_command("C -o nowhere/c.wav").exit_code == 1
   })
 }
+
+test "the knit can be chosen, from those that there are" with scenarios {
+  with_tool(() => {
+    expect run_command("C --knit rib -o rib.wav").stderr.contains("thick winter rib")
+    expect run_command("C --knit lace -o lace.wav").stderr.contains("airy lace")
+    expect read_file_bytes("rib.wav") != read_file_bytes("lace.wav")
+    expect run_command("C --knit chainmail").exit_code == 2
+  })
+}

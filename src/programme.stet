@@ -1,12 +1,13 @@
 // What the listener is told about the fitting.
 import ./fitting { Fitting }
 import ./heads
+import ./knit { Knit }
 import ./timing { Tempo }
 import ./tune { Step }
 
-pub fn notes(steps: [Step], tempo: Tempo, fitting: Fitting, seed: Int) -> Text {
+pub fn notes(steps: [Step], tempo: Tempo, fitting: Fitting, knit: Knit, seed: Int) -> Text {
   var lines: List<Text> = [
-    "One pullover, one neck, {fitting.heads.size.with_noun("head", "heads")}.",
+    "One pullover in {knit.title}, one neck, {fitting.heads.size.with_noun("head", "heads")}.",
   ]
   for pitch in fitting.heads {
     head = heads.hatch(pitch, seed)

@@ -2,6 +2,7 @@
 import math { pi, tau }
 import ./fitting { Pose }
 import ./heads { Head }
+import ./knit { Knit }
 import ./tune
 import ./voice { Sound, Wave }
 import ./wav { Block, Samples, frames_per_ms, frames_per_second }
@@ -22,6 +23,7 @@ data Blend {
 
 pub type Singer {
   pub readonly head: Head,
+  knit: Knit,
   waves: List<Wave>,
   hertz: F64,
   hum_level: F64,
@@ -32,13 +34,13 @@ pub type Singer {
 }
 
 // `share` is this head's part of the chord's power.
-pub fn Singer.new(head: Head, share: F64) -> Singer {
+pub fn Singer.new(head: Head, knit: Knit, share: F64) -> Singer {
   hertz = tune.hertz(head.pitch)
 
   // High voices carry further, so they hold back, most of all in the chord.
   hum_level = chord_level * (share * min(1.0, 400.0 / hertz)).sqrt()
   solo_gain = min(1.0, 600.0 / hertz).pow(0.3)
-  Singer { head, waves: voice.waves(head), hertz, hum_level, solo_gain }
+  Singer { head, knit, waves: voice.waves(head, knit), hertz, hum_level, solo_gain }
 }
 
 fn mix(from: F64, to: F64, part: F64) -> F64 { from + (to - from) * part }
@@ -58,6 +60,11 @@ fn Singer.blend_for(self, pose: Pose, seconds: F64) -> Blend {
       :aah => aah_level * @solo_gain * pose.out * pop
     }
   }
+
+  // A head that's out still has its throat in the wool, so it purrs too, but much less.
+  purr = @knit.purr * mix(1.0, 0.3, pose.out)
+  gain = mix(1.0, knit.flutter(seconds), purr)
+  for edit level in blend.levels { level *= gain }
 
   // The collar is in the middle.
   angle = (mix(@head.nook, 0.0, pose.up) + 1.0) * pi / 4.0

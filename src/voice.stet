@@ -3,6 +3,7 @@
 import math { tau }
 import random
 import ./heads { Head }
+import ./knit { Knit }
 import ./tune
 
 pub type Sound =
@@ -36,33 +37,33 @@ fn muffled(hertz: F64, cutoff: F64) -> F64 { 1.0 / (1.0 + (hertz / cutoff).powi(
 
 // The resonances of an open mouth.
 fn open_vowel(hertz: F64) -> F64 {
-  0.16 * muffled(hertz, 3400.0)
+  0.16 * muffled(hertz, 2000.0)
     + resonance(hertz, 760.0, 130.0)
     + 0.8 * resonance(hertz, 1180.0, 140.0)
-    + 0.55 * resonance(hertz, 2750.0, 190.0)
-    + 0.25 * resonance(hertz, 3500.0, 220.0)
+    + 0.3 * resonance(hertz, 2750.0, 190.0)
+    + 0.12 * resonance(hertz, 3500.0, 220.0)
 }
 
 // The strength of a harmonic in one of a head's sounds.
-fn strength(head: Head, sound: Sound, harmonic: Int) -> F64 {
+fn strength(head: Head, knit: Knit, sound: Sound, harmonic: Int) -> F64 {
   hertz = tune.hertz(head.pitch) * F64(harmonic)
   in_mouth = hertz / head.temper.throat
   shaped = match sound {
-    :hum => (0.6 + resonance(in_mouth, 270.0, 180.0)) * muffled(hertz, 800.0)
-    :murmur =>
-      (0.5 + resonance(in_mouth, 480.0, 200.0) + open_vowel(in_mouth)) * muffled(hertz, 1600.0)
+    :hum => (1.0 + 0.5 * resonance(in_mouth, 270.0, 180.0)) * muffled(hertz, knit.cutoff)
+    :murmur => (0.8 + resonance(in_mouth, 480.0, 200.0) + open_vowel(in_mouth))
+      * muffled(hertz, knit.cutoff + 700.0)
 
     // The fundamental is kept strong, so that the tune is easy to follow in any octave.
-    :aah => open_vowel(in_mouth) + if harmonic == 1 { 0.2 } else { 0.0 }
+    :aah => open_vowel(in_mouth) + if harmonic == 1 { 0.4 } else { 0.0 }
   }
 
   shaped / F64(harmonic).pow(head.temper.softness)
 }
 
 // Every wave has an RMS of 1, so the mix alone decides how loud a sound is.
-fn wave(head: Head, sound: Sound) -> Wave {
+fn wave(head: Head, knit: Knit, sound: Sound) -> Wave {
   harmonics = (highest_hertz / tune.hertz(head.pitch)).to_int() else panic("a pitch is above zero")
-  strengths = List.filled_by(harmonics, at => strength(head, sound, at + 1))
+  strengths = List.filled_by(harmonics, at => strength(head, knit, sound, at + 1))
   rms = (math.dot(strengths, strengths) / 2.0).sqrt()
 
   // Scattering the harmonics' phases keeps the peaks low. Each sound scatters them the same way.
@@ -78,10 +79,12 @@ fn wave(head: Head, sound: Sound) -> Wave {
 }
 
 // A wave for each of `Sound.all`.
-pub fn waves(head: Head) -> List<Wave> { Sound.all.map(sound => wave(head, sound)) }
+pub fn waves(head: Head, knit: Knit) -> List<Wave> {
+  Sound.all.map(sound => wave(head, knit, sound))
+}
 
 test "every sound of every head is equally loud, and joins up with itself" {
-  for each_wave in waves(heads.hatch(each(21, 45, 60, 84, 108), 1)) {
+  for each_wave in waves(heads.hatch(each(21, 45, 60, 84, 108), 1), each(Knit.all)) {
     cycle = each_wave.points[..cycle_size]
     expect (math.dot(cycle, cycle) / F64(cycle_size)).is_near(1.0, 1e-9)
     expect each_wave.points[cycle_size] == cycle[0]
