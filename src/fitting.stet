@@ -1,4 +1,4 @@
-// The plan of the whole fitting: which heads there are, and where each one is at every moment.
+// The plan of the whole fitting: which heads there are, and when each one does what.
 // Times are in milliseconds.
 import ./rota { Rota, Turn, approach_ms }
 import ./timing { Cue }
@@ -7,12 +7,8 @@ import ./tune { Pitch }
 // The heads hum by themselves for this long before the first note.
 const prelude_ms = 2400
 
-// From the collar's rim to the open air.
-const pop_ms = 55
-
-// From bedtime to the end, of which the last part is silent.
+// From bedtime to the end.
 const falling_asleep_ms = 8000
-const silence_ms = 600
 
 pub type Fitting {
   pub readonly heads: List<Pitch>,
@@ -87,30 +83,4 @@ pub fn plan(cues: [Cue]) -> Fitting {
 pub proof fn it_ends_with_every_head_inside(fitting: Fitting, head: Pitch, now: Size) {
   require now >= fitting.bedtime
   claim fitting.collar.reach(head, now) == -approach_ms
-}
-
-// Where a head is and what it's doing. Each part moves smoothly between 0 and 1.
-pub data Pose {
-  presence: F64,  // 0 before it wakes, and again once it's too deeply asleep to hear
-  up: F64,        // 1 at the collar's rim, and beyond it
-  out: F64,       // above 0 only when it's through the collar
-  basking: F64,   // nears 1 in the middle of a long note
-}
-
-// Goes from 0 to 1 as `elapsed` goes from 0 to `length`, and starts and stops gently.
-fn ease(elapsed: Int, length: Int) -> F64 {
-  part = F64(elapsed.clamp(0, length)) / F64(length)
-  part * part * (3.0 - 2.0 * part)
-}
-
-pub fn Fitting.pose(self, head: Pitch, now: Size) -> Pose {
-  // The heads wake from low to high, so the chord builds up from the bottom.
-  wakes_at = 1000 * @heads.partition_point(other => other < head) / @heads.size
-  reach = @collar.reach(head, now)
-  Pose {
-    presence: ease(now - wakes_at, 900) * ease(@end() - silence_ms - now, 3000),
-    up: ease(reach + approach_ms, approach_ms),
-    out: ease(reach, pop_ms),
-    basking: ease(reach - pop_ms, 300),
-  }
 }

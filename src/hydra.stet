@@ -2,6 +2,7 @@
 import ./fitting { Fitting }
 import ./heads
 import ./knit { Knit }
+import ./pose { Pose }
 import ./singer { Singer }
 import ./wav { Block }
 
@@ -16,7 +17,7 @@ pub fn Hydra.new(fitting: Fitting, knit: Knit, seed: Int) -> Hydra {
 pub fn Hydra.perform(edit self, fitting: Fitting, now: Size) -> Block {
   var block = Block {}
   for edit singer in @singers {
-    singer.sing(fitting.pose(singer.head.pitch, now), F64(now) / 1000.0, edit block)
+    singer.sing(Pose.of(fitting, singer.head.pitch, now), F64(now) / 1000.0, edit block)
   }
 
   block

@@ -1,8 +1,8 @@
 // One head as it sounds: turns where it is into a blend of its voice's sounds.
 import math { pi, tau }
-import ./fitting { Pose }
 import ./heads { Head }
 import ./knit { Knit }
+import ./pose { Pose }
 import ./tune
 import ./voice { Sound, Wave }
 import ./wav { Block, Samples, frames_per_ms, frames_per_second }
