@@ -1,5 +1,6 @@
 // The plan of the whole fitting: which heads there are, and when each one does what.
 // Times are in milliseconds.
+import random { Rng }
 import ./rota { Rota, Turn, approach_ms }
 import ./timing { Cue }
 import ./tune { Pitch }
@@ -7,15 +8,21 @@ import ./tune { Pitch }
 // The heads hum by themselves for this long before the first note.
 const prelude_ms = 2400
 
+// A trip down a sleeve and back.
+pub const stray_ms = 2000
+
 // From bedtime to the end.
 const falling_asleep_ms = 8000
 
 pub type Fitting {
   pub readonly heads: List<Pitch>,
   pub readonly collar: Rota,
+  pub readonly sleeves: Rota,
   pub readonly bedtime: Size,
 }
   claim every turn in @collar.turns { turn.end + approach_ms <= @bedtime }
+  claim every trip in @sleeves.turns { trip.end <= @bedtime }
+  claim every trip in @sleeves.turns { @collar.is_free(trip.head, trip.start, trip.end) }
 
 pub fn Fitting.end(self) -> Size { @bedtime + falling_asleep_ms }
 
@@ -49,16 +56,64 @@ spec fn sings(turn: Turn, cues: [Cue], at: Int) -> Bool {
 }
 
 fn collar_for(cues: [Cue]) -> Rota {
+  claim every at in 0..cues.size {
+    cues[at].pitch is none or any turn in result.turns { sings(turn, cues, at) }
+  }
+
+  claim every turn in result.turns {
+    any at in 0..cues.size { sings(turn, cues, at) }
+  }
+
   var collar = Rota.new(), now: Size = prelude_ms
-  for cue in cues {
-    if cue.pitch is some(head) { collar.add(Turn { head, start: now, end: now + cue.ms }) }
+  for done, cue in cues {
+    invariant now == due(cues, done)
+    invariant every at in 0..done {
+      cues[at].pitch is none or any turn in collar.turns { sings(turn, cues, at) }
+    }
+
+    invariant every turn in collar.turns {
+      any at in 0..done { sings(turn, cues, at) }
+    }
+
+    if cue.pitch is some(head) {
+      turn = Turn { head, start: now, end: now + cue.ms }
+      prove sings(turn, cues, done)
+      collar.add(turn)
+    }
+
     now += cue.ms
   }
 
   collar
 }
 
-pub fn plan(cues: [Cue]) -> Fitting {
+// Now and then, sends a head that isn't needed down a sleeve. If the tune keeps them all too busy,
+// one goes just after it.
+fn sleeves_for(heads: [Pitch], collar: Rota, edit rng: Rng) -> Rota {
+  claim every trip in result.turns { collar.is_free(trip.head, trip.start, trip.end) }
+  claim heads.is_empty() or not result.turns.is_empty()
+
+  var sleeves = Rota.new(), start: Size = prelude_ms + 800 + rng.below(2000)
+  while start < collar.end() {
+    end = start + stray_ms
+    idle = heads.filter(head => collar.is_free(head, start, end))
+    if rng.choice(idle) is some(head) {
+      sleeves.add(Turn { head, start, end })
+      start = end + 2500 + rng.below(4000)
+    } else {
+      start += 250
+    }
+  }
+
+  if sleeves.turns.is_empty() and rng.choice(heads) is some(head) {
+    after = collar.end() + approach_ms
+    sleeves.add(Turn { head, start: after, end: after + stray_ms })
+  }
+
+  sleeves
+}
+
+pub fn plan(cues: [Cue], seed: Int) -> Fitting {
   // There's one head for each different pitch.
   claim every pitch: Pitch {
     result.heads.has(pitch) == any cue in cues { cue.pitch == pitch }
@@ -75,12 +130,25 @@ pub fn plan(cues: [Cue]) -> Fitting {
     any at in 0..cues.size { sings(turn, cues, at) }
   }
 
+  // Somebody always finds a sleeve.
+  claim result.heads.is_empty() or not result.sleeves.turns.is_empty()
+
+  var rng = random.new(seed)
+  heads = heads_for(cues)
   collar = collar_for(cues)
+  sleeves = sleeves_for(heads, collar, edit rng)
   tune_end = prelude_ms + cues.sum(cue => Int(cue.ms))
-  Fitting { heads: heads_for(cues), collar, bedtime: max(tune_end, collar.end() + approach_ms) }
+  bedtime = max(tune_end, max(collar.end() + approach_ms, sleeves.end()))
+  Fitting { heads, collar, sleeves, bedtime }
+}
+
+pub proof fn a_stray_is_nowhere_near_the_collar(fitting: Fitting, head: Pitch, now: Size) {
+  require fitting.sleeves.reach(head, now) > 0
+  claim fitting.collar.reach(head, now) == -approach_ms
 }
 
 pub proof fn it_ends_with_every_head_inside(fitting: Fitting, head: Pitch, now: Size) {
   require now >= fitting.bedtime
+  claim fitting.sleeves.reach(head, now) <= 0
   claim fitting.collar.reach(head, now) == -approach_ms
 }

@@ -1,11 +1,21 @@
 import ./tune
 
 test "each note is a turn for the head with its pitch" {
-  fitting = plan(timing.cues(tune.parse("G C:2 r G"), 120))
+  fitting = plan(timing.cues(tune.parse("G C:2 r G"), 120), 1)
   expect fitting.heads == [60, 67]
   expect fitting.collar.turns == [
     Turn { head: 67, start: 2400, end: 2900 },
     Turn { head: 60, start: 2900, end: 3900 },
     Turn { head: 67, start: 4400, end: 4900 },
   ]
+}
+
+test "heads stray now and then during a long tune" (seed: Int) {
+  trips = plan(timing.cues(tune.parse("C D E G A G E D ".repeat(15)), 120), seed).sleeves.turns
+  expect 6 <= trips.size <= 14
+}
+
+test "a lone head waits until its tune is over" (seed: Int) {
+  trips = plan(timing.cues(tune.parse("C ".repeat(20)), 120), seed).sleeves.turns
+  expect trips == [Turn { head: 60, start: 12_620, end: 14_620 }]
 }

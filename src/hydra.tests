@@ -2,7 +2,7 @@ import ./listening { Recording, amplitude, brightness, loudness }
 import ./timing
 import ./tune
 
-fn fitting_for(notes: Str) -> Fitting { fitting.plan(timing.cues(tune.parse(notes), 120)) }
+fn fitting_for(notes: Str) -> Fitting { fitting.plan(timing.cues(tune.parse(notes), 120), 1) }
 
 fn listen(plan: Fitting, wool: Knit = :jersey) -> Recording {
   var bytes = List<u8>()
@@ -51,4 +51,19 @@ test "each knit muffles the chord more than the last, and the rib makes it purr"
   })
 
   expect flutters[Int(Knit.lace)] < 0.1 and flutters[Int(Knit.rib)] > 1.0
+}
+
+test "strays hoot softly at their own pitch, far to one side and then the other" {
+  plan = fitting_for("C4 r:30 A4")
+  sound = listen(plan)
+  var sides = List<Bool>()
+  for trip in plan.sleeves.turns.filter(trip => trip.end < 17_000) {
+    hoot = sound.part(trip.start + 650, trip.start + 850)
+    left = amplitude(hoot.left, tune.hertz(trip.head))
+    right = amplitude(hoot.right, tune.hertz(trip.head))
+    expect 0.06 < max(left, right) < 0.16 and max(left, right) > 5.0 * min(left, right)
+    sides.push(left > right)
+  }
+
+  expect sides.size >= 2 and sides[0] != sides[1]
 }

@@ -27,7 +27,7 @@ Options is cli.Cli {
 
 fn run(options: Options) {
   steps = tune.parse(options.notes.join(" "))
-  plan = fitting.plan(timing.cues(steps, options.tempo))
+  plan = fitting.plan(timing.cues(steps, options.tempo), options.seed)
   path: Path? = if options.out is some(out) { out.path() } else { "hydra.wav" }
   io.save_or_print(path, add => hydra.record(plan, options.knit, options.seed, add))
   io.print_error(programme.notes(steps, options.tempo, plan, options.knit, options.seed))

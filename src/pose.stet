@@ -1,20 +1,25 @@
 // Reads a fitting's plan as smooth movement.
-import ./fitting { Fitting }
+import ./fitting { Fitting, stray_ms }
 import ./rota { approach_ms }
 import ./tune { Pitch }
 
 // From the collar's rim to the open air.
 const pop_ms = 55
 
+// From the middle of the pullover to a cuff.
+const sleeve_ms = 480
+
 // The fitting ends with this much silence.
 const silence_ms = 600
 
-// Where a head is and what it's doing. Each part moves smoothly between 0 and 1.
+// Where a head is and what it's doing. Each part moves smoothly, and is at most 1.
 pub data Pose {
   presence: F64,  // 0 before it wakes, and again once it's too deeply asleep to hear
   up: F64,        // 1 at the collar's rim, and beyond it
   out: F64,       // above 0 only when it's through the collar
   basking: F64,   // nears 1 in the middle of a long note
+  sleeve: F64,    // -1 at the left cuff, and 1 at the right one
+  hoot: F64,
 }
 
 // Goes from 0 to 1 as `elapsed` goes from 0 to `length`, and starts and stops gently.
@@ -27,10 +32,19 @@ pub fn Pose.of(fitting: Fitting, head: Pitch, now: Size) -> Pose {
   // The heads wake from low to high, so the chord builds up from the bottom.
   wakes_at = 1000 * fitting.heads.partition_point(other => other < head) / fitting.heads.size
   reach = fitting.collar.reach(head, now)
+  strayed = fitting.sleeves.reach(head, now)
+
+  // The sleeves are visited by turns.
+  trips_over = fitting.sleeves.turns.partition_point(trip => trip.end <= now)
+  side = if (trips_over + fitting.heads.size) % 2 == 0 { -1.0 } else { 1.0 }
   Pose {
     presence: ease(now - wakes_at, 900) * ease(fitting.end() - silence_ms - now, 3000),
     up: ease(reach + approach_ms, approach_ms),
     out: ease(reach, pop_ms),
     basking: ease(reach - pop_ms, 300),
+    sleeve: side * ease(strayed, sleeve_ms),
+
+    // There's a breath in the middle of the trip, which makes it "hoo-hoo".
+    hoot: ease(strayed - sleeve_ms, 170) * ease(stray_ms / 2 - 30 - strayed, 110),
   }
 }

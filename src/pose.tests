@@ -4,14 +4,14 @@ import ./timing { Cue }
 type Few = Int where 60 <= it <= 63
 type Ms = Int where 150 <= it <= 600
 
-fn plan_of(notes: [(Few?, Ms)]) -> Fitting {
-  fitting.plan(notes.map(((pitch, ms)) => Cue { pitch: pitch.map(few => Pitch(few)), ms }))
+fn plan_of(notes: [(Few?, Ms)], seed: Int) -> Fitting {
+  fitting.plan(notes.map(((pitch, ms)) => Cue { pitch: pitch.map(few => Pitch(few)), ms }), seed)
 }
 
-fn Pose.parts(self) -> List<F64> { [@presence, @up, @out, @basking] }
+fn Pose.parts(self) -> List<F64> { [@presence, @up, @out, @basking, @sleeve, @hoot] }
 
-test "one head at most is out, and every movement is gradual" (notes: List<(Few?, Ms)>) {
-  plan = plan_of(notes.first_items(8))
+test "one head at most is out, and every movement is gradual" (notes: List<(Few?, Ms)>, seed: Int) {
+  plan = plan_of(notes.first_items(8), seed)
   var before = plan.heads.map(head => Pose.of(plan, head, 0))
   for now in 1..=plan.end() {
     poses = plan.heads.map(head => Pose.of(plan, head, now))

@@ -17,6 +17,7 @@ pub fn notes(steps: [Step], tempo: Tempo, fitting: Fitting, knit: Knit, seed: In
     )
   }
 
+  lines.push("The sleeves get {fitting.sleeves.turns.size.with_noun("visit", "visits")}.")
   lines.push("The tune: {tune.written(steps)}")
   sung_at = timing.gentle_tempo(steps, tempo)
   if sung_at < F64(tempo) {

@@ -55,6 +55,22 @@ pub fn Rota.reach(self, head: Pitch, now: Size) -> Int {
   reach
 }
 
+// Whether the head stays snug inside for all of this time.
+pub fn Rota.is_free(self, head: Pitch, from: Size, until: Size) -> Bool {
+  claim result == every turn in @turns {
+    turn.head != head or turn.end + approach_ms <= from or turn.start - approach_ms >= until
+  }
+
+  first = @turns.partition_point(turn => turn.end + approach_ms <= from)
+  for at in first..@turns.size {
+    turn = @turns[at]
+    if turn.start - approach_ms >= until { break }
+    if turn.head == head { return false }
+  }
+
+  true
+}
+
 pub proof fn only_one_head_is_through(rota: Rota, one: Pitch, other: Pitch, now: Size) {
   claim if rota.reach(one, now) > 0 and rota.reach(other, now) > 0 { one == other }
 }

@@ -14,6 +14,8 @@ const chord_level = 0.075
 const murmur_level = 0.075
 const aah_level = 0.2
 
+const hoot_level = 0.075
+
 // How loud each of `Sound.all` is, and how much of the head each speaker gets.
 data Blend {
   levels: [F64; Sound.all.size] = [0.0; Sound.all.size],
@@ -48,16 +50,23 @@ fn mix(from: F64, to: F64, part: F64) -> F64 { from + (to - from) * part }
 // How far through its block a frame is.
 fn progress(frame: Int) -> F64 { F64(frame + 1) / F64(frames_per_ms) }
 
+// From -1 on the left to 1 on the right. The collar is in the middle, and the cuffs far out.
+fn Singer.pan(self, pose: Pose) -> F64 {
+  @head.nook * (1.0 - pose.up) * (1.0 - pose.sleeve.abs()) + 0.95 * pose.sleeve
+}
+
 fn Singer.blend_for(self, pose: Pose, seconds: F64) -> Blend {
   breath = (tau * (seconds / @head.breath_seconds + @head.nook)).sin()
   in_collar = pose.up * pose.up
+  in_body = (1.0 - in_collar) * (1.0 - 0.8 * pose.sleeve.abs())
   pop = 1.0 + 0.3 * (1.0 - @relaxed)
   var blend = Blend {}
   for sound in Sound.all {
     blend.levels[Int(sound)] = pose.presence * match sound {
-      :hum => @hum_level * (1.0 - in_collar) * (1.0 + 0.2 * breath)
+      :hum => @hum_level * in_body * (1.0 + 0.2 * breath)
       :murmur => murmur_level * @solo_gain * in_collar * (1.0 - pose.out)
       :aah => aah_level * @solo_gain * pose.out * pop
+      :hoot => hoot_level * @solo_gain * pose.hoot
     }
   }
 
@@ -66,8 +75,7 @@ fn Singer.blend_for(self, pose: Pose, seconds: F64) -> Blend {
   gain = mix(1.0, knit.flutter(seconds), purr)
   for edit level in blend.levels { level *= gain }
 
-  // The collar is in the middle.
-  angle = (mix(@head.nook, 0.0, pose.up) + 1.0) * pi / 4.0
+  angle = (@pan(pose) + 1.0) * pi / 4.0
   Blend { ..blend, left: angle.cos(), right: angle.sin() }
 }
 

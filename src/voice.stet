@@ -10,6 +10,7 @@ pub type Sound =
   | hum     // deep inside the wool
   | murmur  // in the collar, with its lips just parting
   | aah     // out in the air
+  | hoot    // down a sleeve
 
 const cycle_size = 2048
 const sines: List<F64> = List.filled_by(cycle_size, at => (tau * F64(at) / F64(cycle_size)).sin())
@@ -55,6 +56,9 @@ fn strength(head: Head, knit: Knit, sound: Sound, harmonic: Int) -> F64 {
 
     // The fundamental is kept strong, so that the tune is easy to follow in any octave.
     :aah => open_vowel(in_mouth) + if harmonic == 1 { 0.4 } else { 0.0 }
+
+    // A sleeve is a pipe that's stopped at one end, so it favors the odd harmonics.
+    :hoot => (if harmonic % 2 == 1 { 1.0 } else { 0.15 }) / F64(harmonic).pow(1.4)
   }
 
   shaped / F64(harmonic).pow(head.temper.softness)
