@@ -1,6 +1,7 @@
 // The plan of the whole fitting: which heads there are, and when each one does what.
 // Times are in milliseconds.
 import random { Rng }
+import ./chord { Chord }
 import ./rota { Rota, Turn, approach_ms }
 import ./timing { Cue }
 import ./tune { Pitch }
@@ -16,6 +17,7 @@ const falling_asleep_ms = 8000
 
 pub type Fitting {
   pub readonly heads: List<Pitch>,
+  pub readonly home: Chord,
   pub readonly collar: Rota,
   pub readonly sleeves: Rota,
   pub readonly bedtime: Size,
@@ -139,7 +141,7 @@ pub fn plan(cues: [Cue], seed: Int) -> Fitting {
   sleeves = sleeves_for(heads, collar, edit rng)
   tune_end = prelude_ms + cues.sum(cue => Int(cue.ms))
   bedtime = max(tune_end, max(collar.end() + approach_ms, sleeves.end()))
-  Fitting { heads, collar, sleeves, bedtime }
+  Fitting { heads, home: chord.home(collar.turns), collar, sleeves, bedtime }
 }
 
 pub proof fn a_stray_is_nowhere_near_the_collar(fitting: Fitting, head: Pitch, now: Size) {

@@ -9,8 +9,11 @@ import ./wav { Block }
 pub type Hydra { singers: List<Singer> }
 
 pub fn Hydra.new(fitting: Fitting, knit: Knit, seed: Int) -> Hydra {
-  share = 1.0 / F64(fitting.heads.size)
-  Hydra { singers: fitting.heads.map(pitch => Singer(heads.hatch(pitch, seed), knit, share)) }
+  singers = fitting.heads.map(pitch => {
+    Singer(heads.hatch(pitch, seed), knit, fitting.home.share(fitting.heads, pitch))
+  })
+
+  Hydra { singers }
 }
 
 // The sound of the millisecond that ends at `now`.
