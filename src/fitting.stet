@@ -12,8 +12,11 @@ const prelude_ms = 2400
 // A trip down a sleeve and back.
 pub const stray_ms = 2000
 
-// From bedtime to the end.
-const falling_asleep_ms = 8000
+// Bedtime starts with a few yawns. Then the heads drop off one by one, and their snores fade.
+pub const yawn_ms = 1500
+const most_yawns = 3
+const dropping_off_ms = 4000
+const snoring_ms = 5500
 
 pub type Fitting {
   pub readonly heads: List<Pitch>,
@@ -21,12 +24,25 @@ pub type Fitting {
   pub readonly collar: Rota,
   pub readonly sleeves: Rota,
   pub readonly bedtime: Size,
+  pub readonly yawns: Rota,
+  sleepiest_first: List<Pitch>,
 }
   claim every turn in @collar.turns { turn.end + approach_ms <= @bedtime }
   claim every trip in @sleeves.turns { trip.end <= @bedtime }
   claim every trip in @sleeves.turns { @collar.is_free(trip.head, trip.start, trip.end) }
 
-pub fn Fitting.end(self) -> Size { @bedtime + falling_asleep_ms }
+fn Fitting.lights_out(self) -> Size { max(@bedtime, @yawns.end()) }
+
+pub fn Fitting.drops_off_at(self, head: Pitch) -> Size {
+  place = @sleepiest_first.find(head) else panic("every head gets sleepy")
+  @lights_out() + dropping_off_ms * place / @sleepiest_first.size
+}
+
+pub fn Fitting.end(self) -> Size {
+  claim result > @bedtime
+
+  @lights_out() + dropping_off_ms + snoring_ms
+}
 
 // The different pitches of the tune, from low to high.
 fn heads_for(cues: [Cue]) -> List<Pitch> {
@@ -115,6 +131,17 @@ fn sleeves_for(heads: [Pitch], collar: Rota, edit rng: Rng) -> Rota {
   sleeves
 }
 
+// A yawn is catching, so each one sets off the next.
+fn yawns_for(heads: [Pitch], bedtime: Size, edit rng: Rng) -> Rota {
+  var yawns = Rota.new(), start: Size = bedtime + 400
+  for head in rng.sample(heads, most_yawns) {
+    yawns.add(Turn { head, start, end: start + yawn_ms })
+    start += yawn_ms + rng.below(200)
+  }
+
+  yawns
+}
+
 pub fn plan(cues: [Cue], seed: Int) -> Fitting {
   // There's one head for each different pitch.
   claim every pitch: Pitch {
@@ -141,7 +168,12 @@ pub fn plan(cues: [Cue], seed: Int) -> Fitting {
   sleeves = sleeves_for(heads, collar, edit rng)
   tune_end = prelude_ms + cues.sum(cue => Int(cue.ms))
   bedtime = max(tune_end, max(collar.end() + approach_ms, sleeves.end()))
-  Fitting { heads, home: chord.home(collar.turns), collar, sleeves, bedtime }
+  yawns = yawns_for(heads, bedtime, edit rng)
+
+  // As the heads drop off, the hum clears to the home chord, and then to its lowest note.
+  home = chord.home(collar.turns)
+  sleepiest_first = heads.sorted_by(head => (home.has(head), -head))
+  Fitting { heads, home, collar, sleeves, bedtime, yawns, sleepiest_first }
 }
 
 pub proof fn a_stray_is_nowhere_near_the_collar(fitting: Fitting, head: Pitch, now: Size) {

@@ -67,3 +67,23 @@ test "strays hoot softly at their own pitch, far to one side and then the other"
 
   expect sides.size >= 2 and sides[0] != sides[1]
 }
+
+test "a yawn opens up under the wool, at the head's own pitch" {
+  plan = fitting_for("A3")
+  sound = listen(plan)
+  start = plan.yawns.turns[0].start
+  yawn = sound.part(start + 600, start + 900).mono()
+  expect brightness(yawn) > 1.2 * brightness(sound.part(start - 300, start).mono())
+  expect amplitude(yawn, 220.0) > 20.0 * max(amplitude(yawn, 207.65), amplitude(yawn, 233.08))
+}
+
+test "the hum dies away, and the sound starts and ends in silence" {
+  plan = fitting_for("C E G")
+  sound = listen(plan, each(Knit.all))
+  levels = [plan.bedtime, plan.end() - 6000, plan.end() - 2500].map(
+    at => loudness(sound.part(at, at + 2000).mono())
+  )
+  expect levels[0] > 2.0 * levels[1] and levels[1] > 2.0 * levels[2] > 0.0
+  expect loudness(sound.part(0, 2).mono()) == 0.0
+  expect loudness(sound.part(plan.end() - 100, plan.end()).mono()) == 0.0
+}

@@ -1,5 +1,5 @@
 // Reads a fitting's plan as smooth movement.
-import ./fitting { Fitting, stray_ms }
+import ./fitting { Fitting, stray_ms, yawn_ms }
 import ./rota { approach_ms }
 import ./tune { Pitch }
 
@@ -20,6 +20,8 @@ pub data Pose {
   basking: F64,   // nears 1 in the middle of a long note
   sleeve: F64,    // -1 at the left cuff, and 1 at the right one
   hoot: F64,
+  yawn: F64,  // how wide its mouth is, inside the wool
+  asleep: F64,
 }
 
 // Goes from 0 to 1 as `elapsed` goes from 0 to `length`, and starts and stops gently.
@@ -38,7 +40,7 @@ pub fn Pose.of(fitting: Fitting, head: Pitch, now: Size) -> Pose {
   trips_over = fitting.sleeves.turns.partition_point(trip => trip.end <= now)
   side = if (trips_over + fitting.heads.size) % 2 == 0 { -1.0 } else { 1.0 }
   Pose {
-    presence: ease(now - wakes_at, 900) * ease(fitting.end() - silence_ms - now, 3000),
+    presence: ease(now - wakes_at, 900) * ease(fitting.end() - silence_ms - now, 4000),
     up: ease(reach + approach_ms, approach_ms),
     out: ease(reach, pop_ms),
     basking: ease(reach - pop_ms, 300),
@@ -46,5 +48,7 @@ pub fn Pose.of(fitting: Fitting, head: Pitch, now: Size) -> Pose {
 
     // There's a breath in the middle of the trip, which makes it "hoo-hoo".
     hoot: ease(strayed - sleeve_ms, 170) * ease(stray_ms / 2 - 30 - strayed, 110),
+    yawn: ease(fitting.yawns.reach(head, now), yawn_ms / 2),
+    asleep: if now > fitting.bedtime { ease(now - fitting.drops_off_at(head), 1400) } else { 0.0 },
   }
 }

@@ -8,7 +8,9 @@ fn plan_of(notes: [(Few?, Ms)], seed: Int) -> Fitting {
   fitting.plan(notes.map(((pitch, ms)) => Cue { pitch: pitch.map(few => Pitch(few)), ms }), seed)
 }
 
-fn Pose.parts(self) -> List<F64> { [@presence, @up, @out, @basking, @sleeve, @hoot] }
+fn Pose.parts(self) -> List<F64> {
+  [@presence, @up, @out, @basking, @sleeve, @hoot, @yawn, @asleep]
+}
 
 test "one head at most is out, and every movement is gradual" (notes: List<(Few?, Ms)>, seed: Int) {
   plan = plan_of(notes.first_items(8), seed)
@@ -22,5 +24,15 @@ test "one head at most is out, and every movement is gradual" (notes: List<(Few?
     }
 
     before = poses
+  }
+}
+
+test "it ends with everybody inside and asleep" (notes: List<(Few?, Ms)>, seed: Int) {
+  plan = plan_of(notes, seed)
+  for head in plan.heads {
+    expect Pose.of(plan, head, plan.bedtime).asleep == 0.0
+    last = Pose.of(plan, head, plan.end() - 3000)
+    expect last.asleep == 1.0 and last.presence > 0.0
+    expect last.up == 0.0 and last.sleeve == 0.0 and last.yawn == 0.0
   }
 }

@@ -15,6 +15,7 @@ const murmur_level = 0.075
 const aah_level = 0.2
 
 const hoot_level = 0.075
+const yawn_level = 0.09
 
 // How loud each of `Sound.all` is, and how much of the head each speaker gets.
 data Blend {
@@ -59,19 +60,24 @@ fn Singer.blend_for(self, pose: Pose, seconds: F64) -> Blend {
   breath = (tau * (seconds / @head.breath_seconds + @head.nook)).sin()
   in_collar = pose.up * pose.up
   in_body = (1.0 - in_collar) * (1.0 - 0.8 * pose.sleeve.abs())
+
+  // A waking head hardly pauses for breath. A sleeping one only hums as it breathes out.
+  swell = mix(1.0 + 0.2 * breath, 0.55 * (0.5 + 0.5 * breath).powi(3), pose.asleep)
   pop = 1.0 + 0.3 * (1.0 - @relaxed)
   var blend = Blend {}
   for sound in Sound.all {
     blend.levels[Int(sound)] = pose.presence * match sound {
-      :hum => @hum_level * in_body * (1.0 + 0.2 * breath)
+      :hum => @hum_level * in_body * swell * (1.0 - pose.yawn * pose.yawn)
       :murmur => murmur_level * @solo_gain * in_collar * (1.0 - pose.out)
       :aah => aah_level * @solo_gain * pose.out * pop
       :hoot => hoot_level * @solo_gain * pose.hoot
+      :yawn => yawn_level * @solo_gain * pose.yawn * pose.yawn
     }
   }
 
-  // A head that's out still has its throat in the wool, so it purrs too, but much less.
-  purr = @knit.purr * mix(1.0, 0.3, pose.out)
+  // A head that's out still has its throat in the wool, so it purrs too, but much less. In its
+  // sleep, a head snores in any knit.
+  purr = max(@knit.purr * mix(1.0, 0.3, pose.out), 0.6 * pose.asleep)
   gain = mix(1.0, knit.flutter(seconds), purr)
   for edit level in blend.levels { level *= gain }
 

@@ -11,6 +11,7 @@ pub type Sound =
   | murmur  // in the collar, with its lips just parting
   | aah     // out in the air
   | hoot    // down a sleeve
+  | yawn    // wide open, but under the wool
 
 const cycle_size = 2048
 const sines: List<F64> = List.filled_by(cycle_size, at => (tau * F64(at) / F64(cycle_size)).sin())
@@ -59,6 +60,9 @@ fn strength(head: Head, knit: Knit, sound: Sound, harmonic: Int) -> F64 {
 
     // A sleeve is a pipe that's stopped at one end, so it favors the odd harmonics.
     :hoot => (if harmonic % 2 == 1 { 1.0 } else { 0.15 }) / F64(harmonic).pow(1.4)
+
+    // A yawn drops the throat, which darkens the vowel.
+    :yawn => (0.1 + open_vowel(in_mouth * 1.25)) * muffled(hertz, knit.cutoff + 500.0)
   }
 
   shaped / F64(harmonic).pow(head.temper.softness)
