@@ -4,6 +4,7 @@ import io
 import ./fitting
 import ./hydra
 import ./knit { Knit }
+import ./lullaby
 import ./programme
 import ./timing
 import ./tune
@@ -11,7 +12,7 @@ import ./tune
 // A drowsy hydra hums a tune inside its pullover.
 data Options {
   notes: List<Text>,         // the tune, as in "C E G:2 r:1/2 Bb3"
-  seed: Int = 1,             // picks the heads' characters
+  seed: Int = 1,             // picks the heads' characters, and the tune if there's none
   knit: Knit = :jersey,      // the wool, from airiest to thickest
   tempo: timing.Tempo = 88,  // beats a minute
   out: cli.FileOrDash?,      // where to save the WAV, if not hydra.wav, or - to print it
@@ -26,7 +27,12 @@ Options is cli.Cli {
 }
 
 fn run(options: Options) {
-  steps = tune.parse(options.notes.join(" "))
+  steps = if options.notes.is_empty() {
+    lullaby.compose(options.seed)
+  } else {
+    tune.parse(options.notes.join(" "))
+  }
+
   plan = fitting.plan(timing.cues(steps, options.tempo), options.seed)
   path: Path? = if options.out is some(out) { out.path() } else { "hydra.wav" }
   io.save_or_print(path, add => hydra.record(plan, options.knit, options.seed, add))

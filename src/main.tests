@@ -58,3 +58,12 @@ test "the knit can be chosen, from those that there are" with scenarios {
     expect run_command("C --knit chainmail").exit_code == 2
   })
 }
+
+test "a seed makes up a tune, which can be given back to get the same WAV" with scenarios {
+  with_tool(() => {
+    said = run_command("--seed 7 -o made.wav").stderr
+    notes = said.cut_text("The tune: ").1 else ""
+    expect run_command("--seed 7 -o given.wav '{notes}'") == CommandResult { stderr: said }
+    expect read_file_bytes("made.wav") == read_file_bytes("given.wav")
+  })
+}
