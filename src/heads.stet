@@ -4,13 +4,13 @@ import ./tune { Pitch }
 
 // `vibrato` is in wobbles a second, and `wobble` is its depth in cents. `throat` scales the vowel's
 // resonances, so a smaller head has a higher one. The nth harmonic is 1 / n^`softness` as strong.
-pub table Temper | vibrato: F64 | wobble: F64 | throat: F64 | softness: F64 {
-  dreamy         | 4.6          | 12.0        | 1.0         | 0.75
-  proud          | 5.6          | 20.0        | 0.95        | 0.55
-  bashful        | 5.2          | 6.0         | 1.08        | 0.85
-  giggly         | 6.5          | 16.0        | 1.14        | 0.6
-  grumbly        | 4.2          | 8.0         | 0.87        | 0.55
-  wheezy         | 5.0          | 10.0        | 1.03        | 0.7
+pub table Temper | vibrato: F64 | wobble: F64 | throat: F64 | softness: F64 | breathiness: F64 {
+  dreamy         | 4.6          | 12.0        | 1.0         | 0.75          | 0.006
+  proud          | 5.6          | 20.0        | 0.95        | 0.55          | 0.002
+  bashful        | 5.2          | 6.0         | 1.08        | 0.85          | 0.009
+  giggly         | 6.5          | 16.0        | 1.14        | 0.6           | 0.004
+  grumbly        | 4.2          | 8.0         | 0.87        | 0.55          | 0.003
+  wheezy         | 5.0          | 10.0        | 1.03        | 0.7           | 0.016
 }
 
 pub data Head {

@@ -5,24 +5,33 @@ import ./knit { Knit }
 import ./pose { Pose }
 import ./singer { Singer }
 import ./wav { Block }
+import ./wool { Fidget, Pullover }
 
-pub type Hydra { singers: List<Singer> }
+type Hydra { knit: Knit, singers: List<Singer>, fidgets: List<Fidget>, pullover: Pullover }
 
-pub fn Hydra.new(fitting: Fitting, knit: Knit, seed: Int) -> Hydra {
-  singers = fitting.heads.map(pitch => {
-    Singer(heads.hatch(pitch, seed), knit, fitting.home.share(fitting.heads, pitch))
-  })
-
-  Hydra { singers }
+fn Hydra.new(fitting: Fitting, knit: Knit, seed: Int) -> Hydra {
+  cast = fitting.heads.map(pitch => heads.hatch(pitch, seed))
+  Hydra {
+    knit,
+    singers: cast.map(head => Singer(head, knit, fitting.home.share(fitting.heads, head.pitch))),
+    fidgets: cast.map(head => Fidget(head)),
+    pullover: Pullover(knit, seed),
+  }
 }
 
 // The sound of the millisecond that ends at `now`.
-pub fn Hydra.perform(edit self, fitting: Fitting, now: Size) -> Block {
-  var block = Block {}
-  for edit singer in @singers {
-    singer.sing(Pose.of(fitting, singer.head.pitch, now), F64(now) / 1000.0, edit block)
+fn Hydra.perform(edit self, fitting: Fitting, now: Size) -> Block {
+  seconds = F64(now) / 1000.0
+  var block = Block {}, rubbed = 0.0, awake = 0.0
+  for at, head in fitting.heads {
+    pose = Pose.of(fitting, head, now)
+    @singers[at].sing(pose, seconds, edit block)
+    rubbed += @fidgets[at].stir(pose, @knit, edit block)
+    awake += pose.presence * (1.0 - pose.asleep) / F64(fitting.heads.size)
   }
 
+  @pullover.purr(awake, seconds, edit block)
+  @pullover.crackle(rubbed, edit block)
   block
 }
 

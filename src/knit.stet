@@ -2,11 +2,12 @@
 import math { tau }
 
 // The wool muffles what's above `cutoff` hertz. At a `purr` of 1, it chops a hum into pulses.
-pub table Knit | title: Str         | cutoff: F64 | purr: F64 {
-  lace         | "airy lace"        | 1500.0      | 0.0
-  jersey       | "soft jersey"      | 700.0       | 0.0
-  cable        | "chunky cable"     | 450.0       | 0.3
-  rib          | "thick winter rib" | 240.0       | 0.95
+// It rustles at around `rustle` hertz, and each passage through it builds up `static` charge.
+pub table Knit | title: Str         | cutoff: F64 | purr: F64 | rustle: F64 | static: F64 {
+  lace         | "airy lace"        | 1500.0      | 0.0       | 3200.0      | 0.08
+  jersey       | "soft jersey"      | 700.0       | 0.0       | 2300.0      | 0.15
+  cable        | "chunky cable"     | 450.0       | 0.3       | 1700.0      | 0.22
+  rib          | "thick winter rib" | 240.0       | 0.95      | 1200.0      | 0.3
 }
 
 // A cat's flutter, with an RMS of 1. It's about 25 pulses a second, and a little quicker on the way

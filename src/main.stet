@@ -15,7 +15,7 @@ data Options {
   seed: Int = 1,             // picks the heads' characters, and the tune if there's none
   knit: Knit = :jersey,      // the wool, from airiest to thickest
   tempo: timing.Tempo = 88,  // beats a minute
-  out: cli.FileOrDash?,      // where to save the WAV, if not hydra.wav, or - to print it
+  out: cli.FileOrDash?,      // where to save the WAV, if not hydra.wav
 }
 
 Options is cli.Cli {

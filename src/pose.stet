@@ -52,3 +52,9 @@ pub fn Pose.of(fitting: Fitting, head: Pitch, now: Size) -> Pose {
     asleep: if now > fitting.bedtime { ease(now - fitting.drops_off_at(head), 1400) } else { 0.0 },
   }
 }
+
+// From -1 on the left to 1 on the right, for a head that rests at `nook`. The collar is in the
+// middle, and the cuffs are far out.
+pub fn Pose.pan(self, nook: F64) -> F64 {
+  nook * (1.0 - @up) * (1.0 - @sleeve.abs()) + 0.95 * @sleeve
+}

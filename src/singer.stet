@@ -1,11 +1,11 @@
 // One head as it sounds: turns where it is into a blend of its voice's sounds.
-import math { pi, tau }
+import math { tau }
 import ./heads { Head }
 import ./knit { Knit }
 import ./pose { Pose }
 import ./tune
 import ./voice { Sound, Wave }
-import ./wav { Block, Samples, frames_per_ms, frames_per_second }
+import ./wav { Block, Samples, frames_per_ms, frames_per_second, mix, progress, speaker_gains }
 
 // The RMS of all the heads humming together.
 const chord_level = 0.075
@@ -25,7 +25,7 @@ data Blend {
 }
 
 pub type Singer {
-  pub readonly head: Head,
+  head: Head,
   knit: Knit,
   waves: List<Wave>,
   hertz: F64,
@@ -44,16 +44,6 @@ pub fn Singer.new(head: Head, knit: Knit, share: F64) -> Singer {
   hum_level = chord_level * (share * min(1.0, 400.0 / hertz)).sqrt()
   solo_gain = min(1.0, 600.0 / hertz).pow(0.3)
   Singer { head, knit, waves: voice.waves(head, knit), hertz, hum_level, solo_gain }
-}
-
-fn mix(from: F64, to: F64, part: F64) -> F64 { from + (to - from) * part }
-
-// How far through its block a frame is.
-fn progress(frame: Int) -> F64 { F64(frame + 1) / F64(frames_per_ms) }
-
-// From -1 on the left to 1 on the right. The collar is in the middle, and the cuffs far out.
-fn Singer.pan(self, pose: Pose) -> F64 {
-  @head.nook * (1.0 - pose.up) * (1.0 - pose.sleeve.abs()) + 0.95 * pose.sleeve
 }
 
 fn Singer.blend_for(self, pose: Pose, seconds: F64) -> Blend {
@@ -81,8 +71,8 @@ fn Singer.blend_for(self, pose: Pose, seconds: F64) -> Blend {
   gain = mix(1.0, knit.flutter(seconds), purr)
   for edit level in blend.levels { level *= gain }
 
-  angle = (@pan(pose) + 1.0) * pi / 4.0
-  Blend { ..blend, left: angle.cos(), right: angle.sin() }
+  (left, right) = speaker_gains(pose.pan(@head.nook))
+  Blend { ..blend, left, right }
 }
 
 // A head wobbles evenly around its own pitch, and only once it's enjoying a long note.

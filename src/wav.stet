@@ -1,4 +1,5 @@
 // Sound, and its form in a WAV file: 16-bit stereo at 48 kHz.
+import math { pi }
 
 pub const frames_per_ms = 48
 pub const frames_per_second = frames_per_ms * 1000
@@ -10,6 +11,17 @@ pub type Samples = [F64; frames_per_ms]
 
 // One millisecond of sound.
 pub data Block { left: Samples = [0.0; frames_per_ms], right: Samples = [0.0; frames_per_ms] }
+
+pub fn mix(from: F64, to: F64, part: F64) -> F64 { from + (to - from) * part }
+
+// How far through its block a frame is.
+pub fn progress(frame: Int) -> F64 { F64(frame + 1) / F64(frames_per_ms) }
+
+// The left and right gains that put a sound at `pan`, from -1 to 1, without changing its power.
+pub fn speaker_gains(pan: F64) -> (F64, F64) {
+  angle = (pan + 1.0) * pi / 4.0
+  (angle.cos(), angle.sin())
+}
 
 // The 44 bytes that start a file with this much sound in it.
 pub fn header(ms: Size) -> List<u8> {
