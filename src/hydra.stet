@@ -3,11 +3,18 @@ import ./fitting { Fitting }
 import ./heads
 import ./knit { Knit }
 import ./pose { Pose }
+import ./room { Room }
 import ./singer { Singer }
 import ./wav { Block }
 import ./wool { Fidget, Pullover }
 
-type Hydra { knit: Knit, singers: List<Singer>, fidgets: List<Fidget>, pullover: Pullover }
+type Hydra {
+  knit: Knit,
+  singers: List<Singer>,
+  fidgets: List<Fidget>,
+  pullover: Pullover,
+  room: Room,
+}
 
 fn Hydra.new(fitting: Fitting, knit: Knit, seed: Int) -> Hydra {
   cast = fitting.heads.map(pitch => heads.hatch(pitch, seed))
@@ -16,6 +23,7 @@ fn Hydra.new(fitting: Fitting, knit: Knit, seed: Int) -> Hydra {
     singers: cast.map(head => Singer(head, knit, fitting.home.share(fitting.heads, head.pitch))),
     fidgets: cast.map(head => Fidget(head)),
     pullover: Pullover(knit, seed),
+    room: Room(),
   }
 }
 
@@ -32,6 +40,7 @@ fn Hydra.perform(edit self, fitting: Fitting, now: Size) -> Block {
 
   @pullover.purr(awake, seconds, edit block)
   @pullover.crackle(rubbed, edit block)
+  @room.ring(edit block)
   block
 }
 
