@@ -14,9 +14,9 @@ pub const stray_ms = 2000
 
 // Bedtime starts with a few yawns. Then the heads drop off one by one, and their snores fade.
 pub const yawn_ms = 1500
-const most_yawns = 3
-const dropping_off_ms = 4000
-const snoring_ms = 5500
+const most_yawns = 2
+const dropping_off_ms = 3000
+const snoring_ms = 5000
 
 pub type Fitting {
   pub readonly heads: List<Pitch>,

@@ -53,13 +53,15 @@ fn Singer.blend_for(self, pose: Pose, seconds: F64) -> Blend {
 
   // A waking head hardly pauses for breath. A sleeping one only hums as it breathes out.
   swell = mix(1.0 + 0.2 * breath, 0.55 * (0.5 + 0.5 * breath).powi(3), pose.asleep)
-  pop = 1.0 + 0.3 * (1.0 - @relaxed)
+
+  // An aah starts with a little pop, settles, and trails off into a sigh.
+  contour = 0.72 + 0.28 * pose.basking + 0.5 * (1.0 - @relaxed)
   var blend = Blend {}
   for sound in Sound.all {
     blend.levels[Int(sound)] = pose.presence * match sound {
       :hum => @hum_level * in_body * swell * (1.0 - pose.yawn * pose.yawn)
       :murmur => murmur_level * @solo_gain * in_collar * (1.0 - pose.out)
-      :aah => aah_level * @solo_gain * pose.out * pop
+      :aah => aah_level * @solo_gain * pose.out * contour
       :hoot => hoot_level * @solo_gain * pose.hoot
       :yawn => yawn_level * @solo_gain * pose.yawn * pose.yawn
     }
@@ -67,7 +69,7 @@ fn Singer.blend_for(self, pose: Pose, seconds: F64) -> Blend {
 
   // A head that's out still has its throat in the wool, so it purrs too, but much less. In its
   // sleep, a head snores in any knit.
-  purr = max(@knit.purr * mix(1.0, 0.3, pose.out), 0.6 * pose.asleep)
+  purr = max(@knit.purr * mix(1.0, 0.2, pose.out), 0.6 * pose.asleep)
   gain = mix(1.0, knit.flutter(seconds), purr)
   for edit level in blend.levels { level *= gain }
 
