@@ -41,8 +41,18 @@ pub fn header(ms: Size) -> List<u8> {
   bytes
 }
 
+// Many low heads purring at once can peak near full scale. Whatever is above this is rounded off.
+const knee = 0.75
+
+fn softened(sample: F64) -> F64 {
+  if sample.abs() <= knee { return sample }
+  room = 0.99 - knee
+  (knee + room * ((sample.abs() - knee) / room).tanh()).copysign(sample)
+}
+
 fn quantized(sample: F64) -> u16 {
-  u16.wrap((sample * 32767.0).round_half_even().to_int_clamped(-32767, 32767))
+  level = (softened(sample) * 32767.0).round_half_even()
+  u16.wrap(level.to_int(-32767, 32767) else panic("a softened sample is in range"))
 }
 
 pub fn Block.encoded(self) -> [u8; frames_per_ms * bytes_per_frame] {
@@ -62,8 +72,14 @@ test "the header counts the sound that follows it" {
 
 test "frames are signed, little-endian and left first" {
   var block = Block {}
-  block.left[0] = 1.0
-  block.right[0] = -1.0
+  block.left[0] = 0.75
+  block.right[0] = -0.75
   block.right[1] = 0.5
-  expect block.encoded()[..8] == [0xff, 0x7f, 0x01, 0x80, 0, 0, 0, 0x40]
+  expect block.encoded()[..8] == [0xff, 0x5f, 0x01, 0xa0, 0, 0, 0, 0x40]
+}
+
+test "a loud peak is rounded off, and never clipped" {
+  peaks = [0.75, 0.76, 0.9, 1.0, 1.5, 1e9].map(peak => softened(peak))
+  for at in 1..peaks.size { expect peaks[at - 1] < peaks[at] <= 0.99 }
+  expect softened(0.76).is_near(0.76, 1e-4) and softened(-1.0) == -softened(1.0)
 }
