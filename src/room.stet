@@ -4,7 +4,7 @@ import ./wav { Block, frames_per_ms, mix }
 // In frames. They share no factor, so their echoes don't pile up on one pitch.
 const echo_lengths = [1123, 1559, 1951, 2399]
 const feedback = 0.68
-const wetness = 0.13
+const wetness = 0.08
 
 // A delay line that dulls what goes round it.
 type Echo { frames: List<F64>, at: Size = 0, heard: F64 = 0.0 }

@@ -14,7 +14,7 @@ const chord_level = 0.075
 const murmur_level = 0.075
 const aah_level = 0.2
 
-const hoot_level = 0.075
+const hoot_level = 0.052
 const yawn_level = 0.09
 
 // How loud each of `Sound.all` is, and how much of the head each speaker gets.

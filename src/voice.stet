@@ -42,8 +42,8 @@ fn open_vowel(hertz: F64) -> F64 {
   0.16 * muffled(hertz, 2000.0)
     + resonance(hertz, 760.0, 130.0)
     + 0.8 * resonance(hertz, 1180.0, 140.0)
-    + 0.3 * resonance(hertz, 2750.0, 190.0)
-    + 0.12 * resonance(hertz, 3500.0, 220.0)
+    + 0.45 * resonance(hertz, 2750.0, 190.0)
+    + 0.18 * resonance(hertz, 3500.0, 220.0)
 }
 
 // The strength of a harmonic in one of a head's sounds.
@@ -53,10 +53,10 @@ fn strength(head: Head, knit: Knit, sound: Sound, harmonic: Int) -> F64 {
   shaped = match sound {
     :hum => (1.0 + 0.5 * resonance(in_mouth, 270.0, 180.0)) * muffled(hertz, knit.cutoff)
     :murmur => (0.8 + resonance(in_mouth, 480.0, 200.0) + open_vowel(in_mouth))
-      * muffled(hertz, knit.cutoff + 700.0)
+      * muffled(hertz, knit.cutoff + 400.0)
 
     // The fundamental is kept strong, so that the tune is easy to follow in any octave.
-    :aah => open_vowel(in_mouth) + if harmonic == 1 { 0.4 } else { 0.0 }
+    :aah => open_vowel(in_mouth) + if harmonic == 1 { 0.55 } else { 0.0 }
 
     // A sleeve is a pipe that's stopped at one end, so it favors the odd harmonics.
     :hoot => (if harmonic % 2 == 1 { 1.0 } else { 0.15 }) / F64(harmonic).pow(1.4)

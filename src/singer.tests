@@ -1,0 +1,66 @@
+import ./fitting { Fitting }
+import ./listening { Recording, amplitude, loudness }
+import ./timing
+import ./tune { Pitch }
+
+// One head's whole part, with no other heads and no noises.
+fn alone(plan: Fitting, pitch: Pitch, wool: Knit, seed: Int) -> Recording {
+  var singer = Singer(heads.hatch(pitch, seed), wool, 1.0)
+  var sound = Recording { left: [], right: [] }
+  for now in 1..=plan.end() {
+    var block = Block {}
+    singer.sing(Pose.of(plan, pitch, now), F64(now) / 1000.0, edit block)
+    sound.left.extend(block.left)
+    sound.right.extend(block.right)
+  }
+
+  sound
+}
+
+// A3 has a long note, the quickest notes that there can be, a rest and another long note.
+fn busy_plan(seed: Int) -> Fitting {
+  fitting.plan(timing.cues(tune.parse("A3:2 A3:0.3 C:0.3 A3:0.3 r:0.4 A3:2"), 120), seed)
+}
+
+// A voice has nothing above 5.5 kHz, and a click has every frequency. Each difference between
+// neighboring samples cuts the first and keeps the second, so after eight only a click is left.
+fn sharpest_click(samples: [F64]) -> F64 {
+  var rest = copy samples
+  for _ in 0..8 {
+    rest = List.filled_by(rest.size - 1, at => (rest[at + 1] - rest[at]) / 2.0)
+  }
+
+  rest.map(sample => sample.abs()).max() else 0.0
+}
+
+test "no voice clicks, in the collar, in a sleeve or in its sleep" {
+  set_time_limit(120s)
+  sound = alone(busy_plan(1), each(57, 60), each(Knit.all), 1)
+  expect sharpest_click(sound.left) < 1e-4 and sharpest_click(sound.right) < 1e-4
+
+  // The same measure does notice a step of a thousandth of full scale.
+  expect sharpest_click(List.filled_by(100, at => if at < 50 { 0.0 } else { 0.001 })) > 1e-4
+}
+
+test "a head stays on its pitch from waking to sleeping" {
+  set_time_limit(120s)
+  seed = each(1..5)
+  plan = busy_plan(seed)
+  sound = alone(plan, 57, :jersey, seed)
+  for from in 200..plan.end() - 1500 by 400 {
+    window = sound.part(from, from + 400).mono()
+    expect [213.7, 220.0, 226.4].max_by(hertz => amplitude(window, hertz)) == 220.0
+  }
+}
+
+test "a head's last aah has the same voice as its first" {
+  plan = busy_plan(1)
+  sound = alone(plan, 57, :jersey, 1)
+  turns = plan.collar.turns
+  vowels = [turns[0], turns[turns.size - 1]].map(turn => {
+    aah = sound.part(turn.start + 60, turn.start + 160).mono()
+    List.filled_by(6, at => amplitude(aah, 220.0 * F64(at + 1)) / loudness(aah))
+  })
+
+  for at, strength in vowels[0] { expect strength.is_near(vowels[1][at], 0.01) }
+}
