@@ -31,6 +31,7 @@ test "the heads are introduced, from low to high" with scenarios {
 test "a slowed tune says so, and an impossible tempo or length is refused" with scenarios {
   with_tool(() => {
     expect run_command("C:1/4 --tempo 200").stderr.contains("takes it at 100 beats a minute")
+    expect run_command("C:1/10000").stderr.contains("takes it at 0.04 beats a minute")
     expect not run_command("C:1/4 --tempo 100").stderr.contains("hurried")
     expect run_command("C --tempo 0").exit_code == 2
     expect run_command("C:1e9") == CommandResult {

@@ -21,7 +21,8 @@ pub fn notes(steps: [Step], tempo: Tempo, fitting: Fitting, knit: Knit, seed: In
   lines.push("The tune: {tune.written(steps)}")
   sung_at = timing.gentle_tempo(steps, tempo)
   if sung_at < F64(tempo) {
-    lines.push("The hydra won't be hurried, and takes it at {sung_at.round_to(1)} beats a minute.")
+    shown = if sung_at < 1.0 { sung_at } else { sung_at.round_to(1) }
+    lines.push("The hydra won't be hurried, and takes it at {shown} beats a minute.")
   }
 
   lines.join("\n")
