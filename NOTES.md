@@ -13,3 +13,16 @@
 5. A head that's down a sleeve isn't also on its way through the collar, so it never misses a note.
 6. It ends with all the heads inside, falling asleep, and then silence.
 7. The same tune, seed, knit and tempo always give the same WAV, and any player can open it.
+
+## Other rules
+- Heads sing the piano's range, A0 to C8. Other notes are refused, and so is a tune of only rests.
+- Two spellings of one pitch, such as C# and Db, are one head.
+- No note is shorter than 150 ms. If one would be, the whole tune is slowed until it isn't.
+- A tune of over six hours is refused, since a WAV can't hold much more. The WAV is 16-bit stereo
+  at 48 kHz, with 2.4 s of humming before the tune and about 12 s of bedtime after it.
+- To repeat a note, a head ducks to the collar's rim and pops out again. In a rest, nobody is out.
+- Heads in the tune's home chord hum louder than the others, and are the last to fall asleep.
+- One head strays at a time, and the sleeves are visited by turns. If the tune leaves no head idle
+  for long enough, one strays just after it.
+- A head's name and voice depend only on the seed and its pitch, so it's the same in every tune.
+- A made-up lullaby is eight bars on a five-note scale, and ends on its home note.
