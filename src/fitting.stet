@@ -85,20 +85,18 @@ fn collar_for(cues: [Cue]) -> Rota {
   var collar = Rota.new(), now: Size = prelude_ms
   for done, cue in cues {
     invariant now == due(cues, done)
+
+    // Each note so far has its turn.
     invariant every at in 0..done {
       cues[at].pitch is none or any turn in collar.turns { sings(turn, cues, at) }
     }
 
+    // Each turn so far is for one of those notes.
     invariant every turn in collar.turns {
       any at in 0..done { sings(turn, cues, at) }
     }
 
-    if cue.pitch is some(head) {
-      turn = Turn { head, start: now, end: now + cue.ms }
-      prove sings(turn, cues, done)
-      collar.add(turn)
-    }
-
+    if cue.pitch is some(head) { collar.add(Turn { head, start: now, end: now + cue.ms }) }
     now += cue.ms
   }
 
