@@ -26,11 +26,22 @@ pub data Pose {
 
 // Goes from 0 to 1 as `elapsed` goes from 0 to `length`, and starts and stops gently.
 fn ease(elapsed: Int, length: Int) -> F64 {
+  require 1 <= length <= 4000
+  claim if elapsed <= 0 { result == 0.0 } else { result > 0.0 }
+  claim if elapsed >= length { result == 1.0 }
+
   part = F64(elapsed.clamp(0, length)) / F64(length)
   part * part * (3.0 - 2.0 * part)
 }
 
 pub fn Pose.of(fitting: Fitting, head: Pitch, now: Size) -> Pose {
+  // A head is out during its own turns at the collar, and at no other time.
+  claim if any turn in fitting.collar.turns { turn.head == head and turn.start < now < turn.end } {
+    result.out > 0.0
+  } else {
+    result.out == 0.0
+  }
+
   // The heads wake from low to high, so the chord builds up from the bottom.
   wakes_at = 1000 * fitting.heads.partition_point(other => other < head) / fitting.heads.size
   reach = fitting.collar.reach(head, now)

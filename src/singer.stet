@@ -1,5 +1,6 @@
 // One head as it sounds: turns where it is into a blend of its voice's sounds.
 import math { tau }
+import ./fitting { Fitting }
 import ./heads { Head }
 import ./knit { Knit }
 import ./pose { Pose }
@@ -46,7 +47,12 @@ pub fn Singer.new(head: Head, knit: Knit, share: F64) -> Singer {
   Singer { head, knit, waves: voice.waves(head, knit), hertz, hum_level, solo_gain }
 }
 
+spec fn Blend.has_aah(self) -> Bool { @levels[Int(Sound.aah)].abs() > 0.0 }
+
 fn Singer.blend_for(self, pose: Pose, seconds: F64) -> Blend {
+  // Only a head that's out sings "aah".
+  claim if pose.out == 0.0 { not result.has_aah() }
+
   breath = (tau * (seconds / @head.breath_seconds + @head.nook)).sin()
   in_collar = pose.up * pose.up
   in_body = (1.0 - in_collar) * (1.0 - 0.8 * pose.sleeve.abs())
@@ -115,4 +121,20 @@ pub fn Singer.sing(edit self, pose: Pose, seconds: F64, edit block: Block) {
   }
 
   @blend = blend
+}
+
+// A block slides from one millisecond's blend to the next, so this covers neighboring ones too.
+pub proof fn two_heads_never_sing_aah_at_once(
+  fitting: Fitting,
+  one: Singer,
+  other: Singer,
+  now: Size,
+  then: Size,
+) {
+  require one.head.pitch != other.head.pitch, now <= then <= now + 1
+  claim if Pose.of(fitting, one.head.pitch, now) returns first
+      and Pose.of(fitting, other.head.pitch, then) returns second {
+    every seconds: F64 { not one.blend_for(first, seconds).has_aah() }
+      or every seconds: F64 { not other.blend_for(second, seconds).has_aah() }
+  }
 }

@@ -1,15 +1,17 @@
-import ./fitting { Fitting }
 import ./listening { Recording, amplitude, loudness }
 import ./timing
 import ./tune { Pitch }
 
 // One head's whole part, with no other heads and no noises.
 fn alone(plan: Fitting, pitch: Pitch, wool: Knit, seed: Int) -> Recording {
-  var singer = Singer(heads.hatch(pitch, seed), wool, 1.0)
+  recorded(plan, Singer(heads.hatch(pitch, seed), wool, 1.0))
+}
+
+fn recorded(plan: Fitting, take singer: Singer) -> Recording {
   var sound = Recording { left: [], right: [] }
   for now in 1..=plan.end() {
     var block = Block {}
-    singer.sing(Pose.of(plan, pitch, now), F64(now) / 1000.0, edit block)
+    singer.sing(Pose.of(plan, singer.head.pitch, now), F64(now) / 1000.0, edit block)
     sound.left.extend(block.left)
     sound.right.extend(block.right)
   }
@@ -20,6 +22,21 @@ fn alone(plan: Fitting, pitch: Pitch, wool: Knit, seed: Int) -> Recording {
 // A3 has a long note, the quickest notes that there can be, a rest and another long note.
 fn busy_plan(seed: Int) -> Fitting {
   fitting.plan(timing.cues(tune.parse("A3:2 A3:0.3 C:0.3 A3:0.3 r:0.4 A3:2"), 120), seed)
+}
+
+test "a head's aah is in the samples for every millisecond of its turns, and for no other" {
+  plan = busy_plan(1)
+  usual = Singer(heads.hatch(each(57, 60), 1), each(:lace, :rib), 1.0)
+
+  // A head that hoots in place of its aah sounds different just where the aah is.
+  var hooter = copy usual
+  hooter.waves[Int(Sound.aah)] = usual.waves[Int(Sound.hoot)]
+  (sung, hooted) = (recorded(plan, usual), recorded(plan, hooter))
+  turns = plan.collar.turns.filter(turn => turn.head == usual.head.pitch)
+  for ms in 0..plan.end() {
+    has_aah = sung.part(ms, ms + 1) != hooted.part(ms, ms + 1)
+    expect (ms, has_aah) == (ms, turns.any(turn => turn.start <= ms < turn.end))
+  }
 }
 
 // A voice has nothing above 5.5 kHz, and a click has every frequency. Each difference between
