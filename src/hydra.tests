@@ -1,12 +1,14 @@
+import math
 import ./listening { Recording, amplitude, brightness, loudness }
+import ./rota { approach_ms }
 import ./timing
 import ./tune
 
 fn fitting_for(notes: Str) -> Fitting { fitting.plan(timing.cues(tune.parse(notes), 120), 1) }
 
-fn listen(plan: Fitting, wool: Knit = :jersey) -> Recording {
+fn listen(plan: Fitting, wool: Knit = :jersey, seed: Int = 1) -> Recording {
   var bytes = List<u8>()
-  record(plan, wool, 1, piece => bytes.extend(piece))
+  record(plan, wool, seed, piece => bytes.extend(piece))
   listening.decode(bytes)
 }
 
@@ -86,4 +88,52 @@ test "the hum dies away, and the sound starts and ends in silence" {
   expect levels[0] > 2.0 * levels[1] and levels[1] > 2.0 * levels[2] > 0.0
   expect loudness(sound.part(0, 2).mono()) == 0.0
   expect loudness(sound.part(plan.end() - 100, plan.end()).mono()) == 0.0
+}
+
+// It has long notes and the quickest ones, repeats, a rest, wide leaps and time for a stray.
+const busy_tune = "A3:3 A3:0.3 C:0.3 A3:0.3 r:2 E C E C7 A2 E:4"
+
+// Whether any head may be rubbing past the wool, on its way along the collar or a sleeve.
+fn is_anybody_moving(plan: Fitting, ms: Int) -> Bool {
+  plan.sleeves.turns.any(trip => trip.start <= ms <= trip.end) or plan.collar.turns.any(turn => {
+    turn.start - approach_ms <= ms <= turn.start or turn.end <= ms <= turn.end + approach_ms
+  })
+}
+
+test "the finished WAV has no click, but for tiny crackles while a head is moving" {
+  set_time_limit(120s)
+  plan = fitting_for(busy_tune)
+  sound = listen(plan, each(Knit.all), seed: each(1, 2))
+  for ms in 1..plan.end() {
+    limit = if is_anybody_moving(plan, ms) or is_anybody_moving(plan, ms - 1) {
+      0.03
+    } else {
+      0.003
+    }
+
+    expect (ms, sound.part(ms - 1, ms + 1).sharpest_click() < limit) == (ms, true)
+  }
+}
+
+// The wool's noises as the room hears them, with no voices. wool.tests checks these by themselves.
+fn noises(plan: Fitting, wool: Knit) -> Recording {
+  var parts = Hydra(plan, wool, 1), sound = Recording { left: [], right: [] }
+  for now in 1..=plan.end() {
+    poses = plan.heads.map(head => Pose.of(plan, head, now))
+    var block = Block {}, rubbed = 0.0
+    for at, pose in poses { rubbed += parts.fidgets[at].stir(pose, wool, edit block) }
+    awake = math.sum_of(poses, pose => pose.presence * (1.0 - pose.asleep)) / F64(poses.size)
+    parts.pullover.purr(awake, F64(now) / 1000.0, edit block)
+    parts.pullover.crackle(rubbed, edit block)
+    parts.room.ring(edit block)
+    sound.add(block)
+  }
+
+  sound
+}
+
+test "no click in the finished WAV hides behind a rustle or a crackle" {
+  set_time_limit(120s)
+  (plan, wool) = (fitting_for(busy_tune), each(Knit.lace, :rib))
+  expect listen(plan, wool).without(noises(plan, wool)).sharpest_click() < 1e-4
 }

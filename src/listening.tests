@@ -1,7 +1,13 @@
 // An ear for the tests. It measures a WAV's bytes, and knows nothing of how they were made.
 import math { tau }
+import ./wav { Block }
 
 pub data Recording { left: List<F64>, right: List<F64> }
+
+pub fn Recording.add(edit self, block: Block) {
+  @left.extend(block.left)
+  @right.extend(block.right)
+}
 
 pub fn decode(bytes: [u8]) -> Recording {
   var left = List<F64>(), right = List<F64>()
@@ -15,6 +21,13 @@ pub fn decode(bytes: [u8]) -> Recording {
 
 pub fn Recording.part(self, from_ms: Int, to_ms: Int) -> Recording {
   Recording { left: @left[from_ms * 48..to_ms * 48], right: @right[from_ms * 48..to_ms * 48] }
+}
+
+pub fn Recording.without(self, other: Recording) -> Recording {
+  Recording {
+    left: List.filled_by(@left.size, at => @left[at] - other.left[at]),
+    right: List.filled_by(@right.size, at => @right[at] - other.right[at]),
+  }
 }
 
 pub fn Recording.mono(self) -> List<F64> {
@@ -40,3 +53,17 @@ pub fn brightness(samples: [F64]) -> F64 {
   slopes = List.filled_by(samples.size - 1, at => samples[at + 1] - samples[at])
   loudness(slopes) / loudness(samples) * 48_000.0 / tau
 }
+
+// A voice has nothing above 5.5 kHz, and a click has every frequency. Each difference between
+// neighboring samples cuts the first and keeps the second, so after eight only a click is left.
+// It comes out at about a quarter of a spike's height, or an eighth of a step's.
+pub fn sharpest_click(samples: [F64]) -> F64 {
+  var rest = copy samples
+  for _ in 0..8 {
+    rest = List.filled_by(rest.size - 1, at => (rest[at + 1] - rest[at]) / 2.0)
+  }
+
+  rest.map(sample => sample.abs()).max() else 0.0
+}
+
+pub fn Recording.sharpest_click(self) -> F64 { max(sharpest_click(@left), sharpest_click(@right)) }

@@ -1,4 +1,4 @@
-import ./listening { Recording, amplitude, loudness }
+import ./listening { Recording, amplitude, loudness, sharpest_click }
 import ./timing
 import ./tune { Pitch }
 
@@ -12,8 +12,7 @@ fn recorded(plan: Fitting, take singer: Singer) -> Recording {
   for now in 1..=plan.end() {
     var block = Block {}
     singer.sing(Pose.of(plan, singer.head.pitch, now), F64(now) / 1000.0, edit block)
-    sound.left.extend(block.left)
-    sound.right.extend(block.right)
+    sound.add(block)
   }
 
   sound
@@ -37,17 +36,6 @@ test "a head's aah is in the samples for every millisecond of its turns, and for
     has_aah = sung.part(ms, ms + 1) != hooted.part(ms, ms + 1)
     expect (ms, has_aah) == (ms, turns.any(turn => turn.start <= ms < turn.end))
   }
-}
-
-// A voice has nothing above 5.5 kHz, and a click has every frequency. Each difference between
-// neighboring samples cuts the first and keeps the second, so after eight only a click is left.
-fn sharpest_click(samples: [F64]) -> F64 {
-  var rest = copy samples
-  for _ in 0..8 {
-    rest = List.filled_by(rest.size - 1, at => (rest[at + 1] - rest[at]) / 2.0)
-  }
-
-  rest.map(sample => sample.abs()).max() else 0.0
 }
 
 test "no voice clicks, in the collar, in a sleeve or in its sleep" {
