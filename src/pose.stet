@@ -3,6 +3,8 @@ import ./fitting { Fitting, stray_ms, yawn_ms }
 import ./rota { approach_ms }
 import ./tune { Pitch }
 
+part proofs/pose
+
 // From the collar's rim to the open air.
 const pop_ms = 55
 
@@ -27,12 +29,13 @@ pub data Pose {
 // Goes from 0 to 1 as `elapsed` goes from 0 to `length`, and starts and stops gently.
 fn ease(elapsed: Int, length: Int) -> F64 {
   require 1 <= length <= 4000
-  claim if elapsed <= 0 { result == 0.0 } else { result > 0.0 }
+  claim if elapsed <= 0 { result == 0.0 } else { 0.0 < result < 1.000001 }
   claim if elapsed >= length { result == 1.0 }
 
-  part = F64(elapsed.clamp(0, length)) / F64(length)
-  part * part * (3.0 - 2.0 * part)
+  curve(F64(elapsed.clamp(0, length)) / F64(length))
 }
+
+fn curve(part: F64) -> F64 { part * part * (3.0 - 2.0 * part) }
 
 pub fn Pose.of(fitting: Fitting, head: Pitch, now: Size) -> Pose {
   // A head is out during its own turns at the collar, and at no other time.
@@ -46,16 +49,16 @@ pub fn Pose.of(fitting: Fitting, head: Pitch, now: Size) -> Pose {
   wakes_at = 1000 * fitting.heads.partition_point(other => other < head) / fitting.heads.size
   reach = fitting.collar.reach(head, now)
   strayed = fitting.sleeves.reach(head, now)
+  down_sleeve = ease(strayed, sleeve_ms)
 
   // The sleeves are visited by turns.
-  trips_over = fitting.sleeves.turns.partition_point(trip => trip.end <= now)
-  side = if (trips_over + fitting.heads.size) % 2 == 0 { -1.0 } else { 1.0 }
+  is_left = (fitting.sleeves.turns_over(now) + fitting.heads.size) % 2 == 0
   Pose {
     presence: ease(now - wakes_at, 900) * ease(fitting.end() - silence_ms - now, 4000),
     up: ease(reach + approach_ms, approach_ms),
     out: ease(reach, pop_ms),
     basking: ease(reach - pop_ms, 300),
-    sleeve: side * ease(strayed, sleeve_ms),
+    sleeve: if is_left { -down_sleeve } else { down_sleeve },
 
     // There's a breath in the middle of the trip, which makes it "hoo-hoo".
     hoot: ease(strayed - sleeve_ms, 170) * ease(stray_ms / 2 - 30 - strayed, 110),

@@ -26,6 +26,15 @@ pub fn Rota.end(self) -> Size {
   @turns.last()?.end else 0
 }
 
+pub fn Rota.turns_over(self, now: Size) -> Size {
+  // During a turn, it's that turn's position.
+  claim every at, turn in @turns {
+    if turn.start <= now < turn.end { result == at }
+  }
+
+  @turns.partition_point(turn => turn.end <= now)
+}
+
 pub fn Rota.add(edit self, turn: Turn) {
   require turn.start >= @end()
   claim @turns == old @turns + [turn]

@@ -47,6 +47,22 @@ test "no voice clicks, in the collar, in a sleeve or in its sleep" {
   expect sharpest_click(List.filled_by(100, at => if at < 50 { 0.0 } else { 0.001 })) > 1e-4
 }
 
+// A purr is meant to flutter, so this is in a knit that has none.
+test "a head's sounds fade in and out, and it glides between the speakers" (seed: Int) {
+  plan = busy_plan(seed)
+  for pitch in plan.heads {
+    var singer = Singer(heads.hatch(pitch, seed), :jersey, 1.0), block = Block {}
+    singer.sing(Pose.of(plan, pitch, 0), 0.0, edit block)
+    for now in 1..=plan.end() {
+      was = singer.blend
+      singer.sing(Pose.of(plan, pitch, now), F64(now) / 1000.0, edit block)
+      for sound, level in singer.blend.levels { expect level.is_near(was.levels[sound], 0.01) }
+      expect singer.blend.left.is_near(was.left, 0.005)
+      expect singer.blend.right.is_near(was.right, 0.005)
+    }
+  }
+}
+
 test "a head stays on its pitch from waking to sleeping" {
   set_time_limit(120s)
   seed = each(1..5)

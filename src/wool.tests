@@ -1,4 +1,5 @@
 import ./fitting
+import ./heads { Temper }
 import ./listening { brightness, loudness }
 import ./timing
 import ./tune
@@ -16,6 +17,32 @@ test "a head rustles softly on its way up, and not while it's still" {
   expect loudness(sound[..2180 * 48]) == 0.0
   expect 0.003 < loudness(sound[2180 * 48..]) < 0.02
   expect brightness(sound[2180 * 48..2290 * 48]) < brightness(sound[2290 * 48..])
+}
+
+// The RMS of a temper's noises in each 4 ms of the poses. One head's noise is too uneven to measure
+// so briefly, so this listens to a crowd of them.
+fn envelope(poses: [Pose], temper: Temper) -> List<F64> {
+  crowd = 100
+  var power = List.filled(poses.size.ceil_div(4), 0.0)
+  for seed in 0..crowd {
+    var fidget = Fidget(Head { ..heads.hatch(60, seed), temper })
+    for ms, pose in poses {
+      var block = Block {}
+      _ = fidget.stir(pose, :jersey, edit block)
+      power[ms / 4] += math.dot(block.left, block.left) + math.dot(block.right, block.right)
+    }
+  }
+
+  power.map(total => (total / F64(crowd * 4 * 48)).sqrt())
+}
+
+test "rustles and breaths swell and fade softly, in the collar, down a sleeve and in a yawn" {
+  set_time_limit(120s)
+  plan = fitting.plan(timing.cues(tune.parse("C C"), 300), 1)
+  poses = List.filled_by(plan.yawns.end() + 100, now => Pose.of(plan, 60, now))
+  levels = envelope(poses, each(Temper.all))
+  expect 0.01 < (levels.max() else 0.0) < 0.025
+  for at in 1..levels.size { expect levels[at].is_near(levels[at - 1], 0.003) }
 }
 
 fn crackles(wool: Knit, rubbed: F64) -> Int {
