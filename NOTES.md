@@ -3,7 +3,8 @@
 ## Open questions
 - The brief wants the tune recognizable and every passage gentle. For very quick notes those pull
   against each other. We slow the whole tune down, which keeps its rhythm, and say so.
-- "Keeps its own pitch" is taken to allow a singer's slight vibrato, but no slide, even in a yawn.
+- "Keeps its own pitch" is taken to allow a singer's slight vibrato, of at most a quarter of a
+  semitone either way, but no slide, even in a yawn.
 
 ## Rules that must always hold
 1. Only one head is ever through the collar.

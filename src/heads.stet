@@ -13,6 +13,9 @@ pub table Temper | vibrato: F64 | wobble: F64 | throat: F64 | softness: F64 | br
   wheezy         | 5.0          | 10.0        | 1.03        | 0.7           | 0.016
 }
 
+// A head is nowhere near the next semitone, which is 100 cents away, at either end of its wobble.
+claim every temper: Temper { temper.wobble.abs() <= 25.0 }
+
 pub data Head {
   pitch: Pitch,
   name: Text,

@@ -137,3 +137,16 @@ test "no click in the finished WAV hides behind a rustle or a crackle" {
   (plan, wool) = (fitting_for(busy_tune), each(Knit.lace, :rib))
   expect listen(plan, wool).without(noises(plan, wool)).sharpest_click() < 1e-4
 }
+
+test "a head has the same voice in every tune" (seed: Int) {
+  alone = Hydra(fitting_for("E"), :jersey, seed).singers[0]
+  in_company = Hydra(fitting_for("G C2 E"), :jersey, seed).singers[1]
+  pose = Pose.of(fitting_for("E"), 64, 2650)
+  aahs = [alone, in_company].map(singer => {
+    var singing = copy singer, block = Block {}
+    for _ in 0..10 { singing.sing(pose, 2.65, edit block) }
+    block
+  })
+
+  expect loudness(aahs[0].left) > 0.0 and aahs[0] == aahs[1]
+}

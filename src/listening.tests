@@ -36,8 +36,8 @@ pub fn Recording.mono(self) -> List<F64> {
 
 pub fn loudness(samples: [F64]) -> F64 { (math.dot(samples, samples) / F64(samples.size)).sqrt() }
 
-// The amplitude of one frequency, through a Hann window.
-pub fn amplitude(samples: [F64], hertz: F64) -> F64 {
+// One frequency's part in the samples, through a Hann window, as a complex number.
+fn component(samples: [F64], hertz: F64) -> (F64, F64) {
   var real = 0.0, imaginary = 0.0
   for at, sample in samples {
     windowed = sample * (1.0 - (tau * F64(at) / F64(samples.size)).cos())
@@ -45,7 +45,26 @@ pub fn amplitude(samples: [F64], hertz: F64) -> F64 {
     imaginary += windowed * (tau * hertz * F64(at) / 48_000.0).sin()
   }
 
+  (real, imaginary)
+}
+
+pub fn amplitude(samples: [F64], hertz: F64) -> F64 {
+  (real, imaginary) = component(samples, hertz)
   2.0 * real.hypot(imaginary) / F64(samples.size)
+}
+
+// How far above `hertz` a tone near it is, going by how its phase moves on in a millisecond.
+pub fn cents_above(samples: [F64], hertz: F64) -> F64 {
+  early = component(samples[..samples.size - 48], hertz)
+  late = component(samples[48..], hertz)
+  cycles = (early.1.atan2(early.0) - late.1.atan2(late.0)) / tau - hertz / 1000.0
+  1200.0 * (1.0 + 1000.0 * (cycles - cycles.round()) / hertz).log2()
+}
+
+test "the ear knows how sharp or flat a tone is" {
+  cents = each(-60.0, 0.0, 10.0)
+  tone = List.filled_by(1000, at => (tau * 440.0 * (cents / 1200.0).exp2() * F64(at) / 48e3).sin())
+  expect cents_above(tone, 440.0).is_near(cents, 0.1)
 }
 
 // The RMS frequency, in hertz, which is higher for a brighter sound.

@@ -1,5 +1,6 @@
-import ./listening { Recording, amplitude, loudness, sharpest_click }
-import ./timing
+import ./heads { Temper }
+import ./listening { Recording, amplitude, cents_above, loudness, sharpest_click }
+import ./timing { Cue }
 import ./tune { Pitch }
 
 // One head's whole part, with no other heads and no noises.
@@ -72,6 +73,24 @@ test "a head stays on its pitch from waking to sleeping" {
     window = sound.part(from, from + 400).mono()
     expect [213.7, 220.0, 226.4].max_by(hertz => amplitude(window, hertz)) == 220.0
   }
+}
+
+test "every temper wobbles slightly around its pitch in the collar, and holds it elsewhere" {
+  set_time_limit(120s)
+  (pitch, hertz) = each((Pitch(69), 440.0), (Pitch(105), 3520.0))
+  plan = fitting.plan([Cue { pitch, ms: 3000 }], 1)  // It's out from 2400 to 5400.
+  head = Head { ..heads.hatch(pitch, 1), temper: each(Temper.all) }
+  sound = recorded(plan, Singer(head, :jersey, 1.0))
+  var wobbles = List<F64>()
+  for from in 200..plan.end() - 1000 by 10 {
+    window = sound.part(from, from + 20).mono()
+    if loudness(window) < 1e-4 { continue }  // It's asleep, and between breaths.
+    cents = cents_above(window, hertz)
+    if 2400 <= from < 5400 { wobbles.push(cents) } else { expect cents.abs() < 1.0 }
+  }
+
+  expect wobbles.all(cents => cents.abs() <= 25.0) and wobbles.any(cents => cents.abs() > 3.0)
+  expect (math.sum(wobbles) / F64(wobbles.size)).abs() < 1.0
 }
 
 test "a head's last aah has the same voice as its first" {
