@@ -4,9 +4,12 @@ import ./rota { Turn }
 import ./tune { Pitch }
 
 // The root and the third are in semitones, above C and above the root.
-pub data Chord { root: Int, third: Int }
+pub data Chord { root: Int, third: Int } where 0 <= root < 12 and 3 <= third <= 4
 
 pub fn Chord.has(self, pitch: Pitch) -> Bool {
+  claim never panics
+  claim result == any step in [0, @third, 7] { (@root + step) % 12 == pitch % 12 }
+
   above_root = (pitch - @root).floor_mod(12)
   above_root == 0 or above_root == @third or above_root == 7
 }

@@ -30,10 +30,19 @@ pub type Fitting {
   claim every turn in @collar.turns { turn.end + approach_ms <= @bedtime }
   claim every trip in @sleeves.turns { trip.end <= @bedtime }
   claim every trip in @sleeves.turns { @collar.is_free(trip.head, trip.start, trip.end) }
+  claim @sleepiest_first.size <= 88
+  claim every head in @heads { @sleepiest_first.has(head) }
+  claim every later in 0..@sleepiest_first.size {
+    every earlier in 0..later {
+      if @home.has(@sleepiest_first[earlier]) { @home.has(@sleepiest_first[later]) }
+    }
+  }
 
 fn Fitting.lights_out(self) -> Size { max(@bedtime, @yawns.end()) }
 
 pub fn Fitting.drops_off_at(self, head: Pitch) -> Size {
+  claim @bedtime <= result
+
   place = @sleepiest_first.find(head) else panic("every head gets sleepy")
   @lights_out() + dropping_off_ms * place / @sleepiest_first.size
 }
@@ -51,6 +60,7 @@ fn heads_for(cues: [Cue]) -> List<Pitch> {
   }
 
   claim every at in 1..result.size { result[at - 1] < result[at] }
+  claim result.size <= 88
 
   var heads = List<Pitch>()
   for pitch in 21..109 {
@@ -183,4 +193,12 @@ pub proof fn it_ends_with_every_head_inside(fitting: Fitting, head: Pitch, now: 
   require now >= fitting.bedtime
   claim fitting.sleeves.reach(head, now) <= 0
   claim fitting.collar.reach(head, now) == -approach_ms
+}
+
+pub proof fn the_home_chord_falls_asleep_last(fitting: Fitting, homely: Pitch, other: Pitch) {
+  require fitting.heads.has(homely), fitting.home.has(homely)
+  require fitting.heads.has(other), not fitting.home.has(other)
+  claim if fitting.drops_off_at(other) returns early and fitting.drops_off_at(homely) returns late {
+    early < late
+  }
 }

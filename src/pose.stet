@@ -45,6 +45,14 @@ pub fn Pose.of(fitting: Fitting, head: Pitch, now: Size) -> Pose {
     result.out == 0.0
   }
 
+  // A head that's down a sleeve is nowhere near the collar.
+  claim result.sleeve == 0.0 or result.up == 0.0
+
+  // It ends with everybody inside, then fast asleep, and then silent.
+  claim if now >= fitting.bedtime { result.up == 0.0 and result.sleeve == 0.0 }
+  claim if now >= fitting.end() - 3000 { result.asleep == 1.0 }
+  claim if now >= fitting.end() - 500 { result.presence == 0.0 }
+
   // The heads wake from low to high, so the chord builds up from the bottom.
   wakes_at = 1000 * fitting.heads.partition_point(other => other < head) / fitting.heads.size
   reach = fitting.collar.reach(head, now)

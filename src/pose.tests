@@ -36,3 +36,15 @@ test "it ends with everybody inside and asleep" (notes: List<(Few?, Ms)>, seed: 
     expect last.up == 0.0 and last.sleeve == 0.0 and last.yawn == 0.0
   }
 }
+
+test "the home chord's heads are the last to fall asleep, and its lowest is last of all" {
+  plan = fitting.plan(timing.cues(tune.parse("B3 C D E F G A C5 C:4"), 120), each(1..4))
+  var sleepers = List<Text>()
+  for now in 0..plan.end() {
+    for head in plan.heads {
+      if Pose.of(plan, head, now).asleep > 0.5 { sleepers.push_unique(tune.pitch_name(head)) }
+    }
+  }
+
+  expect sleepers.join(" ") == "A4 F4 D4 B3 C5 G4 E4 C4"
+}
