@@ -22,7 +22,8 @@
 - A tune of over six hours is refused, since a WAV can't hold much more. The WAV is 16-bit stereo
   at 48 kHz, with 2.4 s of humming before the tune and about 12 s of bedtime after it.
 - To repeat a note, a head ducks to the collar's rim and pops out again. In a rest, nobody is out.
-- Heads in the tune's home chord hum louder than the others, and are the last to fall asleep.
+- Heads in the tune's home chord hum louder than the others, give or take their breathing, and are
+  the last to fall asleep.
 - One head strays at a time, and the sleeves are visited by turns. If the tune leaves no head idle
   for long enough, one strays just after it.
 - A head's name and voice depend only on the seed and its pitch, so it's the same in every tune.

@@ -22,6 +22,13 @@ test "all the heads hum together, each at its own pitch" {
   expect loudness(chord) < 0.1
 }
 
+test "the home chord stands out in the hum" {
+  hum = listen(fitting_for("D3 F3 E3 G3 C3:4"), seed: each(1..4)).part(1700, 2150).mono()
+  for at_home in [130.81, 164.81, 196.0] {
+    expect amplitude(hum, at_home) > 1.3 * max(amplitude(hum, 146.83), amplitude(hum, 174.61))
+  }
+}
+
 test "a head brightens and swells on its way up the collar, and dulls on its way back" {
   sound = listen(fitting_for("A3:2"))  // It's out from 2400 to 3400.
   stages = [2000, 2360, 2900, 3400, 3800].map(at => sound.part(at, at + 40).mono())

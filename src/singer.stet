@@ -41,8 +41,9 @@ pub type Singer {
 pub fn Singer.new(head: Head, knit: Knit, share: F64) -> Singer {
   hertz = tune.hertz(head.pitch)
 
-  // High voices carry further, so they hold back, most of all in the chord.
-  hum_level = chord_level * (share * min(1.0, 400.0 / hertz)).sqrt()
+  // High voices carry further, so they hold back, most of all in the chord. They don't go under a
+  // quarter of their power, since a head in the home chord only has five times another's share.
+  hum_level = chord_level * (share * (400.0 / hertz).clamp(0.25, 1.0)).sqrt()
   solo_gain = min(1.0, 600.0 / hertz).pow(0.3)
   Singer { head, knit, waves: voice.waves(head, knit), hertz, hum_level, solo_gain }
 }

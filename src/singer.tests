@@ -1,3 +1,4 @@
+import ./chord
 import ./heads { Temper }
 import ./listening { Recording, amplitude, cents_above, loudness, sharpest_click }
 import ./timing { Cue }
@@ -103,4 +104,16 @@ test "a head's last aah has the same voice as its first" {
   })
 
   for at, strength in vowels[0] { expect strength.is_near(vowels[1][at], 0.01) }
+}
+
+test "any head in the home chord hums louder than any other head, however high it is" {
+  set_time_limit(120s)
+  home = chord.Chord { root: each(0, 6), third: 4 }
+  piano = List.filled_by(88, key => Pitch(21 + key))
+  hums = piano.map(pitch => {
+    (home.has(pitch), Singer(heads.hatch(pitch, 1), :jersey, home.share(piano, pitch)).hum_level)
+  })
+
+  softest_at_home = hums.filter(hum => hum.0).map(hum => hum.1).min() else 0.0
+  expect hums.all(((is_home, level)) => is_home or 0.0 < level < softest_at_home)
 }
