@@ -2,7 +2,7 @@
 // It keeps to a five-note scale, which has no semitones to sour the hum.
 import math
 import random { Rng }
-import ./tune { Step }
+import ./tune { Pitch, Step }
 
 // Steps of the scale above the home note.
 type Degree = Int
@@ -51,6 +51,9 @@ fn opening(edit rng: Rng, meter: Meter, first: Degree) -> List<Note> {
 
 // Follows an opening with a bar that steps to the goal, from the side that the opening ended on.
 fn phrase(edit rng: Rng, meter: Meter, start: [Note], goal: Degree) -> List<Note> {
+  proved require meters.has(meter)
+  claim result.last() is some(last) and last.degree == goal
+
   rhythm = pick(edit rng, meter.closings)
   direction = if start[start.size - 1].degree < goal { -1 } else { 1 }
   var notes = copy start
@@ -66,6 +69,13 @@ fn phrase(edit rng: Rng, meter: Meter, start: [Note], goal: Degree) -> List<Note
 pub fn compose(seed: Int) -> List<Step> {
   var rng = random.stream(seed, 0)
   home = rng.between(55, 64)
+  lullaby_on(home, edit rng)
+}
+
+fn lullaby_on(home: Pitch, edit rng: Rng) -> List<Step> {
+  // It ends on its home note.
+  claim result.last() is some(last) and last.pitch == home
+
   scale = pick(edit rng, scales)
   meter = pick(edit rng, meters)
   theme = opening(edit rng, meter, pick(edit rng, [0, 2, 3]))
@@ -87,6 +97,14 @@ test "a lullaby has eight bars, a few heads and no semitones" (seed: Int) {
   expect [24.0, 32.0].has(math.sum(steps.map(step => F64(step.beats))))
   expect 3 <= pitches.size <= 8
   expect pitches.all(low => pitches.all(high => (high - low).floor_mod(12) != 1))
+}
+
+test "a lullaby's last note is the root of the five-note scale that it keeps to" (seed: Int) {
+  pitches = compose(seed).filter_map(step => step.pitch)
+  above_last = pitches.map(pitch => (pitch - pitches[pitches.size - 1]).floor_mod(12))
+  is_major = above_last.all(semitones => semitones is 0 | 2 | 4 | 7 | 9)
+  is_minor = above_last.all(semitones => semitones is 0 | 3 | 5 | 7 | 10)
+  expect is_major or is_minor
 }
 
 test "each seed has its own lullaby" {
