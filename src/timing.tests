@@ -20,3 +20,17 @@ test "no note is ever hurried" (steps: List<Step>, tempo: Tempo) {
   timed = cues(steps, tempo) catch _ { return }
   expect timed.all(cue => cue.pitch is none or cue.ms >= 150)
 }
+
+type Twelfths = Int where 1 <= it <= 96
+type Pace = Int where 20 <= it <= 600
+
+test "lengths agree with whole-number arithmetic" (notes: List<(Pitch?, Twelfths)>, tempo: Pace) {
+  steps = notes.map(((pitch, twelfths)) => Step { pitch, beats: F64(twelfths) / 12.0 })
+  shortest = notes.filter(note => note.0 is not none).map(note => Int(note.1)).min() else 1000
+
+  // A twelfth of a beat lasts above / below milliseconds.
+  (above, below) = if shortest * 5000 < 150 * tempo { (150, shortest) } else { (5000, Int(tempo)) }
+  for at, cue in cues(steps, tempo) {
+    expect 2 * (cue.ms * below - notes[at].1 * above).abs() <= below
+  }
+}
