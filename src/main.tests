@@ -1,5 +1,6 @@
 // These tests run the real main on a simulated machine.
 import server/scenarios { CommandResult, read_file_bytes, run_command }
+import ./listening { amplitude, loudness }
 
 fn with_tool(scene: fn()) { scenarios.run(main, autostart: false, scene) }
 
@@ -66,5 +67,47 @@ test "a seed makes up a tune, which can be given back to get the same WAV" with 
     notes = said.cut_text("The tune: ").1 else ""
     expect run_command("--seed 7 -o given.wav '{notes}'") == CommandResult { stderr: said }
     expect read_file_bytes("made.wav") == read_file_bytes("given.wav")
+  })
+}
+
+// Each note's pitch in hertz, its start and its end, at 600 ms a beat after 2.4 s of humming.
+const rhythm_tune = "G3 G3:1/2 G3:1/2 r E4:3/2 E4:1/2 r:1/2 C4:1/4 C4:1/4 D4:1/3 C4:2"
+
+const rhythm_notes = [
+  (196.0, 2400, 3000),
+  (196.0, 3000, 3300),
+  (196.0, 3300, 3600),
+  (329.63, 4200, 5100),
+  (329.63, 5100, 5400),
+  (261.63, 5700, 5850),
+  (261.63, 5850, 6000),
+  (293.66, 6000, 6200),
+  (261.63, 6200, 7400),
+]
+
+test "the rhythm can be heard, with its repeated notes and its rests" with scenarios {
+  set_time_limit(120s)
+  command = "{rhythm_tune} --tempo 100 --knit {each(Knit.all)} --seed {each(1, 2)}"
+  with_tool(() => {
+    expect run_command(command).exit_code == 0
+    sound = listening.decode(read_file_bytes("hydra.wav") else [])
+    var softest = 1.0
+    for (hertz, start, end) in rhythm_notes {
+      note = sound.part(start + 30, end - 30).mono()
+      expect rhythm_notes.max_by(other => amplitude(note, other.0))?.0 == hertz
+      softest = min(softest, loudness(note))
+
+      // Each note pops out on time.
+      rim = loudness(sound.part(start - 20, start + 20).mono())
+      expect loudness(sound.part(start + 30, start + 70).mono()) > 1.2 * rim
+
+      // Unless another head takes over, it takes a dip in the sound to end a note.
+      if rhythm_notes.any(next => next.1 == end and next.0 != hertz) { continue }
+      expect loudness(sound.part(end - 20, end + 20).mono()) < 0.85 * loudness(note)
+    }
+
+    for (start, end) in [(3600, 4200), (5400, 5700), (7400, 8000)] {
+      expect loudness(sound.part(start, end).mono()) < 0.65 * softest
+    }
   })
 }
