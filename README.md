@@ -43,7 +43,8 @@ These are proved of the fitting's plan, which says where each head is at every m
 Reading the tune, turning beats into milliseconds, making up lullabies, and all of turning the plan
 into sound. The tests measure the samples for these:
 
-- All the heads hum, and each note's pitch is the strongest while it's sung, in every knit.
+- All the heads hum. In the tunes tried, each note is stronger than the other heads' pitches while
+  it's sung, except that its own second harmonic, an octave up, can be a little stronger still.
 - A head keeps its pitch and its vowel, brightens in the collar, and doesn't click.
 - Thicker knits are duller, the rib purrs, and hoots are soft and far to one side.
 - The hum dies away to silence, and nothing clips, even with 88 heads.

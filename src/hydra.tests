@@ -1,5 +1,6 @@
 import math
 import ./listening { Recording, amplitude, brightness, loudness }
+import ./lullaby
 import ./rota { approach_ms }
 import ./timing
 import ./tune
@@ -45,6 +46,22 @@ test "in every knit, the strongest pitch during each note is that note" {
   for turn in plan.collar.turns {
     note = sound.part(turn.start, turn.end).mono()
     expect plan.heads.max_by(pitch => amplitude(note, tune.hertz(pitch))) == turn.head
+  }
+}
+
+// These seeds came closest in a search of 400. With 9 and 304 another head is nearly as strong in
+// one ear, and with 73 and 308 a note's own second harmonic is stronger than the note.
+test "in both ears, a note is stronger than any other head, but for its own octave" {
+  set_time_limit(120s)
+  seed = each(9, 73, 304, 308)
+  plan = fitting.plan(timing.cues(lullaby.compose(seed), 88), seed)
+  sound = listen(plan, each(:lace, :jersey), seed)
+  for turn in plan.collar.turns {
+    note = sound.part(turn.start, turn.end)
+    rivals = plan.heads.filter(head => head - turn.head != 12)
+    for ear in [note.left, note.right] {
+      expect rivals.max_by(pitch => amplitude(ear, tune.hertz(pitch))) == turn.head
+    }
   }
 }
 
