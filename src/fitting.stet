@@ -47,7 +47,7 @@ pub fn Fitting.drops_off_at(self, head: Pitch) -> Size {
   @lights_out() + dropping_off_ms * place / @sleepiest_first.size
 }
 
-pub fn Fitting.end(self) -> Size {
+pub fn Fitting.end(self) -> Int {
   claim result > @bedtime
 
   @lights_out() + dropping_off_ms + snoring_ms
@@ -92,9 +92,13 @@ fn collar_for(cues: [Cue]) -> Rota {
     any at in 0..cues.size { sings(turn, cues, at) }
   }
 
+  claim every turn in result.turns { turn.end <= prelude_ms + cues.sum(cue => cue.ms) }
+
   var collar = Rota.new(), now: Size = prelude_ms
   for done, cue in cues {
     invariant now == due(cues, done)
+    invariant now == prelude_ms + cues[..done].sum(before => before.ms)
+    invariant every turn in collar.turns { turn.end <= now }
 
     // Each note so far has its turn.
     invariant every at in 0..done {
@@ -118,6 +122,7 @@ fn collar_for(cues: [Cue]) -> Rota {
 fn sleeves_for(heads: [Pitch], collar: Rota, edit rng: Rng) -> Rota {
   claim every trip in result.turns { collar.is_free(trip.head, trip.start, trip.end) }
   claim heads.is_empty() or not result.turns.is_empty()
+  claim every trip in result.turns { trip.end <= collar.end() + approach_ms + stray_ms }
 
   var sleeves = Rota.new(), start: Size = prelude_ms + 800 + rng.below(2000)
   while start < collar.end() {
@@ -141,6 +146,8 @@ fn sleeves_for(heads: [Pitch], collar: Rota, edit rng: Rng) -> Rota {
 
 // A yawn is catching, so each one sets off the next.
 fn yawns_for(heads: [Pitch], bedtime: Size, edit rng: Rng) -> Rota {
+  claim every yawn in result.turns { bedtime <= yawn.start and yawn.end <= bedtime + 4000 }
+
   var yawns = Rota.new(), start: Size = bedtime + 400
   for head in rng.sample(heads, most_yawns) {
     yawns.add(Turn { head, start, end: start + yawn_ms })
@@ -169,6 +176,9 @@ pub fn plan(cues: [Cue], seed: Int) -> Fitting {
 
   // Somebody always finds a sleeve.
   claim result.heads.is_empty() or not result.sleeves.turns.is_empty()
+
+  // Waking and bedtime add little to the tune, so the longest one still fits in a WAV.
+  claim result.end() <= cues.sum(cue => cue.ms) + 17_000
 
   var rng = random.new(seed)
   heads = heads_for(cues)

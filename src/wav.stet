@@ -6,6 +6,9 @@ pub const frames_per_second = frames_per_ms * 1000
 
 const bytes_per_frame = 4
 
+// A WAV's sizes have 32 bits, which is enough for about 6 hours and 12 minutes.
+pub const longest_ms = ((1 << 32) - 44) / (frames_per_ms * bytes_per_frame)
+
 // One millisecond of one channel. Full scale is 1.
 pub type Samples = [F64; frames_per_ms]
 
@@ -25,6 +28,8 @@ pub fn speaker_gains(pan: F64) -> (F64, F64) {
 
 // The 44 bytes that start a file with this much sound in it.
 pub fn header(ms: Size) -> List<u8> {
+  proved require ms <= longest_ms
+
   data_size = ms * frames_per_ms * bytes_per_frame
   var bytes = copy "RIFF".bytes
   bytes.put_le32(u32(36 + data_size))
@@ -70,6 +75,13 @@ test "the header counts the sound that follows it" {
   expect bytes.size == 44 and bytes.le32(4) == 192_036 and bytes.le32(40) == 192_000
 }
 
+test "the header describes plain 16-bit stereo at 48 kHz, in every field" {
+  bytes = header(longest_ms)
+  expect bytes[..4] == "RIFF" and bytes[8..16] == "WAVEfmt " and bytes[36..40] == "data"
+  expect [20, 22, 32, 34].map(at => bytes.load_le16(at)) == [1, 2, 4, 16]
+  expect [16, 24, 28].map(at => bytes.load_le32(at)) == [16, 48_000, 192_000]
+}
+
 test "frames are signed, little-endian and left first" {
   var block = Block {}
   block.left[0] = 0.75
@@ -82,4 +94,9 @@ test "a loud peak is rounded off, and never clipped" {
   peaks = [0.75, 0.76, 0.9, 1.0, 1.5, 1e9].map(peak => softened(peak))
   for at in 1..peaks.size { expect peaks[at - 1] < peaks[at] <= 0.99 }
   expect softened(0.76).is_near(0.76, 1e-4) and softened(-1.0) == -softened(1.0)
+
+  var block = Block {}
+  (block.left[0], block.right[0]) = (1.5, -1.5)
+  levels = [0, 2].map(at => Int(i16.wrap(block.encoded().load_le16(at))))
+  expect 32_000 < levels[0] < 32_500 and levels[1] == -levels[0]
 }
