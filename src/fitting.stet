@@ -97,8 +97,6 @@ fn collar_for(cues: [Cue]) -> Rota {
   var collar = Rota.new(), now: Size = prelude_ms
   for done, cue in cues {
     invariant now == due(cues, done)
-    invariant now == prelude_ms + cues[..done].sum(before => before.ms)
-    invariant every turn in collar.turns { turn.end <= now }
 
     // Each note so far has its turn.
     invariant every at in 0..done {

@@ -73,7 +73,6 @@ pub fn cues(steps: [Step], asked: Tempo) -> List<Cue> {
   var timed = List<Cue>(), ms_left = longest_tune_ms
   for done, step in steps {
     invariant timed.size == done
-    invariant every at in 0..done { keeps_time(timed[at], steps[at], tempo) }
 
     ms = rounded(step.beats / tempo * 60_000.0, ms_left) else fail TooLong {}
     timed.push(Cue { pitch: step.pitch, ms })

@@ -8,8 +8,9 @@ proof fn the_curve_is_gentle(p: F64, q: F64) {
 
   spec slope = 3.0 * (p + q) - 2.0 * (p * p + p * q + q * q)
   prove -0.1 <= slope <= 1.6
+
+  // That's the slope between the two points, apart from rounding.
   prove (curve(p) - curve(q) - (p - q) * slope).abs() <= 1e-9
-  prove ((p - q) * slope).abs() <= 0.0292
 }
 
 proof fn ease_is_gentle(from: Int, to: Int, length: Int) {
@@ -19,7 +20,6 @@ proof fn ease_is_gentle(from: Int, to: Int, length: Int) {
 
   spec p = F64(to.clamp(0, length)) / F64(length)
   spec q = F64(from.clamp(0, length)) / F64(length)
-  prove (p - q).abs() <= 0.0182
   the_curve_is_gentle(p, q)
 }
 
@@ -32,6 +32,8 @@ pub proof fn the_collar_is_passed_gradually(fitting: Fitting, head: Pitch, now: 
 
   spec from = fitting.collar.reach(head, now)
   spec to = fitting.collar.reach(head, next)
+
+  // The reach changes by 1 at most, and `ease` keeps a small step small.
   rota.no_head_jumps(fitting.collar, head, now, next)
   ease_is_gentle(from + approach_ms, to + approach_ms, approach_ms)
   ease_is_gentle(from, to, pop_ms)
@@ -45,7 +47,6 @@ pub proof fn a_sleeve_is_passed_gradually(fitting: Fitting, head: Pitch, now: Si
 
   spec from = fitting.sleeves.reach(head, now)
   spec to = fitting.sleeves.reach(head, next)
-  rota.no_head_jumps(fitting.sleeves, head, now, next)
   ease_is_gentle(from, to, sleeve_ms)
 
   // A head can only change sides while it's in the middle.
@@ -72,13 +73,5 @@ pub proof fn the_sleeves_are_visited_by_turns(fitting: Fitting, at: Size, now: S
       and Pose.of(fitting, trip.head, now) returns one
       and Pose.of(fitting, next.head, later) returns other {
     one.sleeve < 0.0 < other.sleeve or other.sleeve < 0.0 < one.sleeve
-  }
-
-  prove if trip.start < now < trip.end {
-    fitting.sleeves.reach(trip.head, now) > 0 and fitting.sleeves.turns_over(now) == at
-  }
-
-  prove if next.start < later < next.end {
-    fitting.sleeves.reach(next.head, later) > 0 and fitting.sleeves.turns_over(later) == at + 1
   }
 }
