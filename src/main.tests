@@ -111,3 +111,13 @@ test "the rhythm can be heard, with its repeated notes and its rests" with scena
     }
   })
 }
+
+test "the tempo sets the WAV's length, and is 88 unless it's given" with scenarios {
+  (option, tune_ms) = each(("", 15_000), ("--tempo 55", 24_000), ("--tempo 110", 12_000))
+  with_tool(() => {
+    expect run_command("C r:21 {option}").exit_code == 0
+
+    // It hums for 2.4 s, and a lone head takes 9.9 s to yawn and fall asleep.
+    expect read_file_bytes("hydra.wav")?.size == 44 + 192 * (2400 + tune_ms + 9900)
+  })
+}
