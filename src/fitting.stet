@@ -120,6 +120,7 @@ fn collar_for(cues: [Cue]) -> Rota {
 fn sleeves_for(heads: [Pitch], collar: Rota, edit rng: Rng) -> Rota {
   claim every trip in result.turns { collar.is_free(trip.head, trip.start, trip.end) }
   claim heads.is_empty() or not result.turns.is_empty()
+  claim every trip in result.turns { heads.has(trip.head) }
   claim every trip in result.turns { trip.end <= collar.end() + approach_ms + stray_ms }
 
   var sleeves = Rota.new(), start: Size = prelude_ms + 800 + rng.below(2000)
@@ -174,6 +175,7 @@ pub fn plan(cues: [Cue], seed: Int) -> Fitting {
 
   // Somebody always finds a sleeve.
   claim result.heads.is_empty() or not result.sleeves.turns.is_empty()
+  claim every trip in result.sleeves.turns { result.heads.has(trip.head) }
 
   // Waking and bedtime add little to the tune, so the longest one still fits in a WAV.
   claim result.end() <= cues.sum(cue => cue.ms) + 17_000
