@@ -28,26 +28,48 @@ give back. The exit code is 2 for a mistake in the request, and 1 if the WAV cou
 
 ## What's proved
 
-These are proved of the fitting's plan, which says where each head is at every millisecond.
+The proofs follow a tune from its beats, through the fitting's plan, to where each head is at every
+millisecond. One goes on to how loud each head's aah is set. None reaches the samples.
 
-- Only one head is ever through the collar.
+- Only one head is ever through the collar. A head's aah is silent unless it's through, so no two
+  heads' aahs share a millisecond. The room's echo of one does ring on under the next.
 - There's exactly one head for each different pitch.
-- Given each note's length in milliseconds, its head is through the collar for just that time, in
-  the tune's order, and no head is through at any other time.
-- No head jumps on its way along the collar or a sleeve.
-- Somebody always strays down a sleeve, and is nowhere near the collar meanwhile.
-- From bedtime, which comes before the end, no head is in the collar or a sleeve.
+- Each note and rest lasts its beats, rounded to a millisecond, at one tempo for the whole tune.
+  That's the tempo you asked for, or else the fastest that gives every note 150 ms.
+- No note is shorter than 150 ms, if every length is between a billionth of a beat and a billion.
+- A note's head is through the collar for just that time, in the tune's order, and no head is
+  through at any other time.
+- No head jumps. In a millisecond, it goes at most 3% of the way up the collar, out of it or along
+  a sleeve.
+- Somebody always strays down a sleeve, and is nowhere near the collar meanwhile. The sleeves are
+  visited by turns.
+- From bedtime, no head is in the collar or a sleeve. The home chord's heads are due to drop off
+  after all the others. Every head is asleep for the last 3 s, and faded out for the last 0.5 s.
+- No temper's vibrato is set deeper than a quarter of a semitone.
+- A made-up lullaby ends on the note that was picked as its home.
+- A tune that's accepted is short enough for a WAV, with its waking and its bedtime.
+
+The compiler also checks that nothing reads the clock, an environment variable or a random number
+that didn't come from the seed.
 
 ## What's only tested
 
-Reading the tune, turning beats into milliseconds, making up lullabies, and all of turning the plan
-into sound. The tests measure the samples for these:
+Reading the tune and the options, that a tune of up to six hours is accepted, finding the home
+chord, a lullaby's bars and its scale, and all of turning the heads' movements into sound. The tests
+measure the sound of some chosen tunes and seeds for these:
 
-- All the heads hum. In the tunes tried, each note is stronger than the other heads' pitches while
-  it's sung, except that its own second harmonic, an octave up, can be a little stronger still.
-- A head keeps its pitch and its vowel, brightens in the collar, and doesn't click.
+- All the heads hum, the home chord's loudest. Each note is stronger than the other heads' pitches
+  while it's sung, except that its own second harmonic, an octave up, can be a little stronger.
+- A head's aah is in its samples for exactly its turns. Notes start on time, a repeated note is
+  heard as two, and a rest is a lull.
+- A head keeps its vowel, and brightens in the collar. It stays within a quarter of a semitone of
+  its pitch there, and within a cent elsewhere.
+- Voices, rustles and breaths fade in and out. The finished WAV has no clicks but the tiny crackles
+  of static, which only come while a head is moving.
 - Thicker knits are duller, the rib purrs, and hoots are soft and far to one side.
 - The hum dies away to silence, and nothing clips, even with 88 heads.
 - The same request gives the same bytes, and Python's WAV reader opens them.
+
+Each sample is also checked to fit in 16 bits as it's written.
 
 slow/longest.sh, with the built program's path in `PROGRAM`, has six hours sung in three minutes.
