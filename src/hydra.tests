@@ -39,6 +39,12 @@ test "a head brightens and swells on its way up the collar, and dulls on its way
   expect loudness(stages[2]) > 2.0 * max(loudness(stages[0]), loudness(stages[4]))
 }
 
+test "a high head's aah is brighter than its hum too" {
+  sound = listen(fitting_for(each("E5:2", "G5:2", "C7:2", "C8:2")), each(:jersey, :lace))
+  (hum, aah) = (sound.part(2000, 2040).mono(), sound.part(2900, 2940).mono())
+  expect brightness(aah) > 1.1 * brightness(hum)
+}
+
 test "in every knit, the strongest pitch during each note is that note" {
   set_time_limit(120s)
   plan = fitting_for(each("E D C D E E E:2", "C:1/2 C# D:1/2 G r G:1/2 F#", "C2 C7 G2 G5 A3"))
