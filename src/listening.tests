@@ -73,9 +73,9 @@ pub fn brightness(samples: [F64]) -> F64 {
   loudness(slopes) / loudness(samples) * 48_000.0 / tau
 }
 
-// A voice has nothing above 5.5 kHz, and a click has every frequency. Each difference between
-// neighboring samples cuts the first and keeps the second, so after eight only a click is left.
-// It comes out at about a quarter of a spike's height, or an eighth of a step's.
+// A voice up to E7 has nothing above 5.5 kHz, and a click has every frequency. Each difference
+// between neighboring samples cuts the first and keeps the second, so after eight only a click is
+// left. It comes out at about a quarter of a spike's height, or an eighth of a step's.
 pub fn sharpest_click(samples: [F64]) -> F64 {
   var rest = copy samples
   for _ in 0..8 {

@@ -16,8 +16,14 @@ pub type Sound =
 const cycle_size = 2048
 const sines: List<F64> = List.filled_by(cycle_size, at => (tau * F64(at) / F64(cycle_size)).sin())
 
-// There are no harmonics above this, which keeps every voice soft and far from aliasing.
+// Harmonics stop here, which keeps every voice soft and far from aliasing. But even the highest
+// head needs two, or its sounds would all be the same.
 const highest_hertz = 5500.0
+const fewest_harmonics = 2
+
+// Lips muffle what's above these, so a head brightens as they part, however airy the knit is.
+const closed_lips_hertz = 1200.0
+const parting_lips_hertz = 2200.0
 
 // The last point repeats the first, so that `at` can always look one ahead.
 pub type Wave { points: List<F64> }
@@ -34,7 +40,7 @@ fn resonance(hertz: F64, center: F64, width: F64) -> F64 {
   1.0 / (1.0 + ((hertz - center) / width).powi(2))
 }
 
-// How much of a frequency gets through wool that starts to muffle at `cutoff`.
+// How much of a frequency gets through something that starts to muffle at `cutoff`.
 fn muffled(hertz: F64, cutoff: F64) -> F64 { 1.0 / (1.0 + (hertz / cutoff).powi(4)).sqrt() }
 
 // The resonances of an open mouth.
@@ -46,14 +52,21 @@ fn open_vowel(hertz: F64) -> F64 {
     + 0.18 * resonance(hertz, 3500.0, 220.0)
 }
 
+// How far a head's resonances are scaled up. A high head has a small throat whatever its temper, so
+// that they stay among its overtones. One that fell on the fundamental would dull the voice.
+fn throat(head: Head) -> F64 { max(head.temper.throat, tune.hertz(head.pitch) / 460.0) }
+
 // The strength of a harmonic in one of a head's sounds.
 fn strength(head: Head, knit: Knit, sound: Sound, harmonic: Int) -> F64 {
   hertz = tune.hertz(head.pitch) * F64(harmonic)
-  in_mouth = hertz / head.temper.throat
+  in_mouth = hertz / throat(head)
   shaped = match sound {
-    :hum => (1.0 + 0.5 * resonance(in_mouth, 270.0, 180.0)) * muffled(hertz, knit.cutoff)
-    :murmur => (0.8 + resonance(in_mouth, 480.0, 200.0) + open_vowel(in_mouth))
-      * muffled(hertz, knit.cutoff + 400.0)
+    :hum => (1.0 + 0.5 * resonance(in_mouth, 270.0, 180.0)) * muffled(in_mouth, closed_lips_hertz)
+      * muffled(hertz, knit.cutoff)
+    :murmur => {
+      lips = 0.8 * muffled(in_mouth, parting_lips_hertz) + resonance(in_mouth, 480.0, 200.0)
+      (lips + open_vowel(in_mouth)) * muffled(hertz, knit.cutoff + 400.0)
+    }
 
     // The fundamental is kept strong, so that the tune is easy to follow in any octave.
     :aah => open_vowel(in_mouth) + if harmonic == 1 { 0.55 } else { 0.0 }
@@ -70,7 +83,8 @@ fn strength(head: Head, knit: Knit, sound: Sound, harmonic: Int) -> F64 {
 
 // Every wave has an RMS of 1, so the mix alone decides how loud a sound is.
 fn wave(head: Head, knit: Knit, sound: Sound) -> Wave {
-  harmonics = (highest_hertz / tune.hertz(head.pitch)).to_int() else panic("a pitch is above zero")
+  in_range = (highest_hertz / tune.hertz(head.pitch)).to_int() else panic("a pitch is above zero")
+  harmonics = max(in_range, fewest_harmonics)
   strengths = List.filled_by(harmonics, at => strength(head, knit, sound, at + 1))
   rms = (math.dot(strengths, strengths) / 2.0).sqrt()
 
