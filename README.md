@@ -25,6 +25,7 @@ rest. Each lasts a beat, or as many as follow its colon. Commas and bar lines ar
 
 The heads are introduced on standard error, along with the tune, in a form that you can edit and
 give back. The exit code is 2 for a mistake in the request, and 1 if the WAV couldn't be saved.
+If you stop it with Ctrl-C, the old file is kept, and the unfinished one is removed.
 
 ## What's proved
 

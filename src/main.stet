@@ -1,7 +1,9 @@
 // The command: reads the options, saves the WAV and introduces the heads.
 import cli
 import io
-import ./fitting
+import sockets
+import tasks
+import ./fitting { Fitting }
 import ./hydra
 import ./knit { Knit }
 import ./lullaby
@@ -26,6 +28,20 @@ Options is cli.Cli {
   out as "-o --out"
 }
 
+// A signal cancels the save before it ends the program, so that no unfinished file is left behind.
+fn save(path: Path, plan: Fitting, options: Options) {
+  (_, received) = sockets.until_signal([:int, :term, :hup], 5s, () => {
+    io.save_or_print(path, add => {
+      hydra.record(plan, options.knit, options.seed, piece => {
+        if not tasks.yield_now() { fail io.error(path, :canceled) }
+        add(piece)
+      })
+    })
+  })
+
+  if received is some(signal) { Signals.exit_with_signal(signal) }
+}
+
 fn run(options: Options) {
   steps = if options.notes.is_empty() {
     lullaby.compose(options.seed)
@@ -35,7 +51,11 @@ fn run(options: Options) {
 
   plan = fitting.plan(timing.cues(steps, options.tempo), options.seed)
   path: Path? = if options.out is some(out) { out.path() } else { "hydra.wav" }
-  io.save_or_print(path, add => hydra.record(plan, options.knit, options.seed, add))
+  match path {
+    some(file) => save(file, plan, options)
+    none => io.with_stdout(add => hydra.record(plan, options.knit, options.seed, add))
+  }
+
   io.print_error(programme.notes(steps, options.tempo, plan, options.knit, options.seed))
 }
 
