@@ -30,7 +30,8 @@ If you stop it with Ctrl-C, the old file is kept, and the unfinished one is remo
 ## What's proved
 
 The proofs follow a tune from its beats, through the fitting's plan, to where each head is at every
-millisecond. One goes on to how loud each head's aah is set. None reaches the samples.
+millisecond. One goes on to how loud each head's aah is set. None reaches the samples, so
+that any of it can be heard is only tested.
 
 - Only one head is ever through the collar. A head's aah is silent unless it's through, so no two
   heads' aahs share a millisecond. The room's echo of one does ring on under the next.
@@ -42,8 +43,8 @@ millisecond. One goes on to how loud each head's aah is set. None reaches the sa
   through at any other time.
 - No head jumps. In a millisecond, it goes at most 3% of the way up the collar, out of it or along
   a sleeve.
-- Somebody always strays down a sleeve, and is nowhere near the collar meanwhile. The sleeves are
-  visited by turns.
+- At least once, somebody strays down a sleeve. A stray is nowhere near the collar, and the sleeves
+  are visited by turns.
 - From bedtime, no head is in the collar or a sleeve. The home chord's heads are due to drop off
   after all the others. Every head is asleep for the last 3 s, and faded out for the last 0.5 s.
 - No temper's vibrato is set deeper than a quarter of a semitone.
@@ -55,19 +56,24 @@ that didn't come from the seed.
 
 ## What's only tested
 
-Reading the tune and the options, that a tune of up to six hours is accepted, finding the home
-chord, a lullaby's bars and its scale, and all of turning the heads' movements into sound. The tests
+Reading the tune and the options, saving the file or stopping partway, that a tune of up to six
+hours is accepted, how often heads stray, finding the home chord, a lullaby's bars and its scale,
+and all of turning the heads' movements into sound.
+
+Every pitch, in every temper and knit, is tested to brighten on its way out of the wool. The tests
 measure the sound of some chosen tunes and seeds for these:
 
 - All the heads hum, the home chord's loudest. Each note is stronger than the other heads' pitches
-  while it's sung, except that its own second harmonic, an octave up, can be a little stronger.
+  while it's sung, except that its own second harmonic, an octave up, can be about a quarter
+  stronger.
 - A head's aah is in its samples for exactly its turns. Notes start on time, a repeated note is
   heard as two, and a rest is a lull.
-- A head keeps its vowel, and brightens in the collar. It stays within a quarter of a semitone of
-  its pitch there, and within a cent elsewhere.
+- A head keeps its vowel. It stays within a quarter of a semitone of its pitch in the collar, and
+  within a cent elsewhere.
 - Voices, rustles and breaths fade in and out. The finished WAV has no clicks but the tiny crackles
   of static, which only come while a head is moving.
-- Thicker knits are duller, the rib purrs, and hoots are soft and far to one side.
+- Thicker knits are duller, though hardly so for high heads. The rib purrs, and hoots are soft and
+  far to one side.
 - The hum dies away to silence, and nothing clips, even with 88 heads.
 - The same request gives the same bytes, and Python's WAV reader opens them.
 
