@@ -3,7 +3,7 @@ import cli
 import io
 import sockets
 import tasks
-import ./fitting { Fitting }
+import ./fitting
 import ./hydra
 import ./knit { Knit }
 import ./lullaby
@@ -28,18 +28,9 @@ Options is cli.Cli {
   out as "-o --out"
 }
 
-// A signal cancels the save before it ends the program, so that no unfinished file is left behind.
-fn save(path: Path, plan: Fitting, options: Options) {
-  (_, received) = sockets.until_signal([:int, :term, :hup], 5s, () => {
-    io.save_or_print(path, add => {
-      hydra.record(plan, options.knit, options.seed, piece => {
-        if not tasks.yield_now() { fail io.error(path, :canceled) }
-        add(piece)
-      })
-    })
-  })
-
-  if received is some(signal) { Signals.exit_with_signal(signal) }
+// Where the WAV is saved, or none if it's printed.
+fn Options.path(self) -> Path? {
+  if @out is some(out) { out.path() } else { "hydra.wav" }
 }
 
 fn run(options: Options) {
@@ -50,18 +41,28 @@ fn run(options: Options) {
   }
 
   plan = fitting.plan(timing.cues(steps, options.tempo), options.seed)
-  path: Path? = if options.out is some(out) { out.path() } else { "hydra.wav" }
-  match path {
-    some(file) => save(file, plan, options)
-    none => io.with_stdout(add => hydra.record(plan, options.knit, options.seed, add))
-  }
+  path = options.path()
+  io.save_or_print(path, add => {
+    hydra.record(plan, options.knit, options.seed, piece => {
+      // Singing never waits, so it has to look out for a signal.
+      if path is some(file) and not tasks.yield_now() { fail io.error(file, :canceled) }
+      add(piece)
+    })
+  })
 
   io.print_error(programme.notes(steps, options.tempo, plan, options.knit, options.seed))
 }
 
+// A signal cancels a save before it ends the program, so that no unfinished file is left behind.
+fn run_tidily(options: Options) {
+  if options.path() is none { return run(options) }
+  (_, received) = sockets.until_signal([:int, :term, :hup], 5s, () => run(options))
+  if received is some(signal) { Signals.exit_with_signal(signal) }
+}
+
 fn main() -> u8 {
   options = cli.read<Options>("hydra") catch e { return cli.report(e) }
-  run(options) catch e {
+  run_tidily(options) catch e {
     return io.report(if e is io.Error(_) { 1 } else { 2 }, "hydra: {e}")
   }
 
