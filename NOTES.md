@@ -37,7 +37,7 @@
 - To repeat a note, a head ducks to the collar's rim and pops out again. In a rest, nobody is out.
 - Heads in the tune's home chord hum louder than the others, give or take their breathing, and are
   the last to fall asleep.
-- One head strays at a time, and the sleeves are visited by turns. If nobody has strayed by the end of
-  the last note, one goes just after it. Nobody else sets off in a closing rest.
+- One head strays at a time, and the sleeves are visited by turns. If nobody has strayed by the end
+  of the last note, one goes just after it. Nobody else sets off in a closing rest.
 - A head's name and voice depend only on the seed and its pitch, so it's the same in every tune.
 - A made-up lullaby is eight bars on a five-note scale, and ends on its home note.
