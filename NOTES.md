@@ -1,20 +1,14 @@
 # Notes
 
 ## Open questions
-- The brief wants the tune recognizable and every passage gentle. For very quick notes those pull
-  against each other. We slow the whole tune down, which keeps its rhythm, and say so.
-- "Keeps its own pitch" is taken to allow a singer's slight vibrato, of at most a quarter of a
-  semitone either way, but no slide, even in a yawn.
-- Should the home chord have to include the tune's last note? It's the triad that's sung longest,
-  with a bonus for being rooted on that note. In about 1 lullaby in 200, such as seed 281, another
-  chord wins, so the home note hums softly and falls asleep early. Requiring the last note would
-  mend that, but would give the wrong chord to a tune that stops away from home.
-- Should a note always be stronger than its own octave? In about 1 lullaby note in 1,000, the aah's
-  second harmonic is up to a quarter stronger in one ear, where another head has that pitch. Real
-  voices do this too, so we allow it. A stronger fundamental would make a duller, less open aah.
-- Should thick wool also make the hum quieter? A knit changes its tone and not its level. So from
-  about C5 up, where a hum is nearly a pure tone, jersey, cable and rib differ mainly in their purr
-  and their rustle.
+- Does a grace note's accidental last through the bar, as it would on paper? We take "left out" to
+  mean all of it, so `{^f}f` sings F. An accidental on a chord's unsung note does last.
+- Does a `K:` or `L:` in a first ending reach the second ending? We say that it does, as on paper:
+  every note has the key and unit length in force where it's written.
+- Should `K:G clef=treble` be sung? It's common in tune books, but isn't among the ticket's keys, so
+  it's refused, like anything else after the mode.
+- Should a `:|` that closes a second ending repeat it? By the ticket's rule it goes back to the
+  latest `:|`, so `|: A |1 B :|2 C :|` sings A B A C C. Some books mean only a final bar by it.
 
 ## Rules that must always hold
 1. Only one head is ever through the collar.
@@ -25,11 +19,23 @@
 5. A head that's down a sleeve isn't also on its way through the collar, so it never misses a note.
 6. It ends with all the heads inside, falling asleep, and then silence.
 7. The same tune, seed, knit and tempo always give the same WAV, and any player can open it.
+8. Typing back an ABC tune's `The tune:`, with the book line's tempo and the same seed and knit,
+   gives the very same WAV.
+9. No note of an ABC tune is lost, added or changed, except as README.md and the rules below say.
+10. Typed tunes and seeds sound exactly as they did before the hydra could read ABC.
 
 ## Other rules
 - Heads sing the piano's range, A0 to C8. Other notes are refused, and so is a tune of only rests.
 - Two spellings of one pitch, such as C# and Db, are one head.
-- No note is shorter than 150 ms. If one would be, the whole tune is slowed until it isn't.
+- No note is shorter than 150 ms. If one would be, the whole tune is slowed until it isn't,
+  which keeps its rhythm, and the hydra says so.
+- A head may have a vibrato of up to a quarter of a semitone either way, but never slides, even in
+  a yawn.
+- The home chord is the triad that's sung longest, with a bonus for being rooted on the last note.
+  It needn't include that note.
+- A note's own octave may be stronger than it, by about a quarter, as in a real voice.
+- A knit changes the hum's tone and not its level. From about C5 up, jersey, cable and rib differ
+  mainly in their purr and their rustle.
 - A tune of over six hours is refused, since a WAV can't hold much more. That's with each note
   rounded to a millisecond, which can add up to seconds in so long a tune.
 - The WAV is 16-bit stereo at 48 kHz, with 2.4 s of humming before the tune and about 12 s of
@@ -41,3 +47,24 @@
   of the last note, one goes just after it. Nobody else sets off in a closing rest.
 - A head's name and voice depend only on the seed and its pitch, so it's the same in every tune.
 - A made-up lullaby is eight bars on a five-note scale, and ends on its home note.
+
+## Other rules for ABC
+- A line of only spaces is blank, and a line of only a comment isn't. A file needn't be UTF-8.
+- The title is the first `T:`, even after the header. If it's empty, the tune is `untitled`.
+- Music before `K:` is refused. After it, a line such as `A:|` is music, and not a field.
+- A mode is `m`, or three or more letters of its name, in either case. An empty `K:` is refused.
+- `M:2+3/8` counts as 5/8, and an `M:` that can't be read is ignored.
+- The tempo is from the header's first `Q:` that has more than quoted words. It's refused, even with
+  `--tempo`, if it has decimals, has several lengths or rounds to 0.
+- A second voice is a `V:` with another name than the first. Music before any `V:` is voice `1`.
+- A change of key doesn't end the bar's accidentals. A tie carries an accidental, but not a key.
+- A tuplet or a broken rhythm counts rests and chords, and may cross a bar line. One that lacks its
+  notes is refused, and so are a tuplet inside another, `(3:2:3` and a length of zero.
+- A chord's highest note is the one that sounds highest. A tie inside it counts only on that note.
+- A tie from a rest is ignored. One that opens the tune, or follows a double bar, a repeat sign or
+  an ending's number, is refused.
+- Bar signs may be run together, as in `:||:` and `:|]`. Repeats don't nest: a second `|:` replaces
+  the first. A `|:` or a first ending that no `:|` closes is sung once. A second ending is refused
+  unless it comes just after a `:|`.
+- Quotes, decorations, grace notes, chords and bracketed fields must close on their own line. A
+  decoration has no space or `|` in it, so that notes between two stray `!` aren't lost.
