@@ -1,0 +1,21 @@
+// Why an ABC tune can't be sung, and where.
+
+// Some text from the file, whose lines are counted from 1.
+pub data Source { line: Size, text: Text }
+
+pub table Problem | message: LogLine {
+  no_key          | "begins a tune that has no K: field"
+  before_key      | "comes before the K: field, which has to end the header"
+  bad_key         | "isn't a key of up to seven sharps or flats, like Bb, F#m, Ador or none"
+  bad_unit        | "isn't a unit length, like 1/8"
+  bad_tempo       | "isn't a tempo of at least 1 beat a minute, like 100 or 3/8=60"
+  second_voice    | "is a second voice, and the pullover has only one neck"
+}
+
+pub data Refusal { source: Source, problem: Problem }
+
+pub Refusal is Shown {
+  fn text(self) -> LogLine { "line {@source.line}: {@source.text} {@problem.message}" }
+}
+
+pub fn Source.refusal(self, problem: Problem) -> Refusal { Refusal { source: self, problem } }
