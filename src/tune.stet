@@ -26,7 +26,7 @@ pub TuneError is Shown {
 const names: List<Text> = ["C", "C#", "D", "Eb", "E", "F", "F#", "G", "Ab", "A", "Bb", "B"]
 const separators = ascii_set(" \t\r\n,|")
 
-table semitones_above_c(letter: u8) -> Int? {
+pub table semitones_above_c(letter: u8) -> Int? {
   'c'  => 0
   'd'  => 2
   'e'  => 4

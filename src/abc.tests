@@ -1,0 +1,43 @@
+// What's sung, or else why it's refused. The music starts on line 4, in C, with a beat to the unit.
+fn sung(music: Str) -> Text {
+  page = parse("X:1\nL:1/4\nK:C\n{music}", none) catch e { return "{e}" }
+  tune.written(page.steps)
+}
+
+// Pitch and length
+expect sung("C B c b C, C,, c' c'' C' c, C,'") == "C4 B4 C5 B5 C3 C2 C6 C7 C5 C4 C4"
+expect sung("^C ^^D _E __B ^b _c") == "C#4 E4 Eb4 A4 C6 B4"
+expect sung("^F F f F, f, =F F ^F | F") == "F#4 F#4 F5 F3 F#4 F4 F4 F#4 F4"
+expect sung("[K:D] F ^F _F =F F f | F") == "F#4 F#4 E4 F4 F4 F#5 F#4"
+expect sung(each("^F\nF", "^F [K:Bb] F")) == "F#4 F#4"
+expect sung("A2 A/ A// A3/2 z x3") == "A4:2 A4:0.5 A4:0.25 A4:1.5 r r:3"
+expect sung("A,,,, c'''") == "A0 C8"
+
+// Fields in the music
+expect sung("F\nK:G\nL:1/8\nF [K:none][L:1/2]F") == "F4 F#4:0.5 F4:2"
+expect sung("C % D\nw: a b\nM:2/4\nQ:fast\n[Q:0][r:a b] E") == "C4 E4"
+expect sung(each("V:alto\nC [V:alto] D", "C\nV:1\nD")) == "C4 D4"
+
+// Refusals
+expect sung("C\nD E?F| G") == `line 5: "?F|" isn't ABC that the hydra can read`
+expect sung("C [K:H]").starts_with("line 4: K:H isn't a key")
+expect sung("C\n%\nL:1/0").starts_with("line 6: L:1/0 isn't a unit length")
+expect sung(each("[V:1] C\nV:2", "C\n[V:2] D")).starts_with("line 5: V:2 is a second voice")
+expect sung(each("", "z | x")) == "the tune has no notes, so the hydra has no heads"
+
+fn refuses(music: Str, offence: Str, reason: Str) -> Bool {
+  said = sung(music)
+  said.starts_with("line 4: ") and said.contains(offence) and said.contains(reason)
+}
+
+test "anything else in the music is refused" {
+  text = each("&", "Z4", "y", "$", "`", "é", "^", "^z", "^^^C", "^_C", "2", ",", "[K:D", "]", ":")
+  expect refuses("C {text} D", text, "isn't ABC")
+}
+
+test "a length or a pitch that can't be sung is refused" {
+  length = each("C0", "C/0", "z0", "C//2", "C" + "/".repeat(2000), "C" + "9".repeat(400))
+  expect refuses(length, length.first_bytes(9), "needs a length")
+  pitch = each("_A,,,,", "^c'''", "C,,,,,,")
+  expect refuses("C {pitch}", pitch, "out of reach")
+}
