@@ -3,6 +3,7 @@ import cli
 import io
 import sockets
 import tasks
+import ./abc { Page }
 import ./fitting
 import ./hydra
 import ./knit { Knit }
@@ -13,15 +14,21 @@ import ./tune
 
 // A drowsy hydra hums a tune inside its pullover.
 data Options {
-  notes: List<Text>,         // the tune, as in "C E G:2 r:1/2 Bb3"
-  seed: Int = 1,             // picks the heads' characters, and the tune if there's none
-  knit: Knit = :jersey,      // the wool, from airiest to thickest
-  tempo: timing.Tempo = 88,  // beats a minute
-  out: cli.FileOrDash?,      // where to save the WAV, if not hydra.wav
+  notes: List<Text>,     // the tune, as in "C E G:2 r:1/2 Bb3"
+  abc: cli.FileOrDash?,  // sing a tune from this ABC file
+  number: Int?,          // that tune's X: number, if it isn't the first
+  seed: Int = 1,         // picks the heads' characters, and the tune if there's none
+  knit: Knit = :jersey,  // the wool, from airiest to thickest
+  tempo: timing.Tempo?,  // beats a minute, if not the ABC tune's own or 88
+  out: cli.FileOrDash?,  // where to save the WAV, if not hydra.wav
 }
+  where abc is none or notes.is_empty(), "give either --abc or typed notes, but not both",
+    number is none or abc is not none, "--number needs --abc"
 
 Options is cli.Cli {
   notes as "NOTE",
+  abc as "--abc",
+  number as "--number",
   seed as "-s --seed",
   knit as "-k --knit",
   tempo as "-t --tempo",
@@ -33,14 +40,32 @@ fn Options.path(self) -> Path? {
   if @out is some(out) { out.path() } else { "hydra.wav" }
 }
 
+// An ABC file that can't be read is a mistake in the request, unlike a WAV that can't be saved.
+type Unreadable { cause: io.Error }
+
+Unreadable is Shown {
+  fn text(self) -> LogLine { "{@cause}" }
+}
+
+// The ABC tune that was asked for, if any. Old books often aren't UTF-8, but their music is ASCII.
+fn read_page(options: Options) -> Page? {
+  file = try options.abc
+  book = io.reader_or_stdin(file.path()).read_all() catch cause { fail Unreadable { cause } }
+  abc.parse(book.utf8_lossy(), options.number)
+}
+
 fn run(options: Options) {
-  steps = if options.notes.is_empty() {
+  page = read_page(options)
+  steps = if page is some(found) {
+    found.steps
+  } else if options.notes.is_empty() {
     lullaby.compose(options.seed)
   } else {
     tune.parse(options.notes.join(" "))
   }
 
-  plan = fitting.plan(timing.cues(steps, options.tempo), options.seed)
+  tempo = options.tempo else page?.tempo else 88
+  plan = fitting.plan(timing.cues(steps, tempo), options.seed)
   path = options.path()
   io.save_or_print(path, add => {
     hydra.record(plan, options.knit, options.seed, piece => {
@@ -50,7 +75,8 @@ fn run(options: Options) {
     })
   })
 
-  io.print_error(programme.notes(steps, options.tempo, plan, options.knit, options.seed))
+  if page is some(found) { io.print_error(programme.book_line(found.title, tempo)) }
+  io.print_error(programme.notes(steps, tempo, plan, options.knit, options.seed))
 }
 
 // A signal cancels a save before it ends the program, so that no unfinished file is left behind.

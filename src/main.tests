@@ -1,5 +1,5 @@
 // These tests run the real main on a simulated machine.
-import server/scenarios { CommandResult, read_file_bytes, run_command }
+import server/scenarios { CommandResult, read_file_bytes, run_command, write_file }
 import ./listening { amplitude, loudness }
 
 fn with_tool(scene: fn()) { scenarios.run(main, autostart: false, scene) }
@@ -119,5 +119,63 @@ test "the tempo sets the WAV's length, and is 88 unless it's given" with scenari
 
     // It hums for 2.4 s, and a lone head takes 9.9 s to yawn and fall asleep.
     expect read_file_bytes("hydra.wav")?.size == 44 + 192 * (2400 + tune_ms + 9900)
+  })
+}
+
+// Gives the command a book as book.abc, and returns the lines of its standard error.
+fn said_of(book: [u8], options: Str = "") -> List<Text> {
+  write_file("book.abc", book)
+  ran = run_command("--abc book.abc {options}")
+  expect ran.exit_code == 0 and ran.stdout == ""
+  ran.stderr.lines().map(line => Text(line))
+}
+
+test "an ABC tune is sung from a file or from standard input" with scenarios {
+  book = "X:1\nT:Sharps\nM:4/4\nL:1/4\nK:D\nF =F F f | F _B, B, c' | z/ A3/2 d2 |\n"
+  with_tool(() => {
+    said = said_of(book)
+    expect said.has("From the book: Sharps, at 88 beats a minute.")
+    expect said.has("The tune: F#4 F4 F4 F#5 F#4 Bb3 Bb3 C#6 r:0.5 A4:1.5 D5:2")
+    expect run_command("--abc -", input: book) == CommandResult { stderr: said.join("\n") + "\n" }
+  })
+}
+
+test "an ABC tune can be typed back to get the same WAV, even if it's slowed" with scenarios {
+  (option, tempo) = each(("", 203), ("--tempo 88", 88))
+  with_tool(() => {
+    said = said_of("X:1\nQ:3/8=135\nK:Eb\nE2/3 z/7 A ^c3", "-s 5 -k rib {option}")
+    expect said[0] == "From the book: untitled, at {tempo} beats a minute."
+    expect said.any(line => line.contains("hurried")) == (tempo == 203)
+    [notes] = said.filter_map(line => line.strip_prefix("The tune: ")) else panic("no tune")
+    typed = run_command("{notes} -t {tempo} -s 5 -k rib -o typed.wav")
+    expect typed == CommandResult { stderr: said[1..].join("\n") + "\n" }
+    expect read_file_bytes("typed.wav") == read_file_bytes("hydra.wav")
+  })
+}
+
+test "a book needn't be UTF-8, and its title can't control the terminal" with scenarios {
+  with_tool(() => {
+    said = said_of(concat([[u8(0xff)], "\nX:1\nT:Sí\tBeag\u{1b}[8m\nK:C\nC %", [u8(0xe9)]]))
+    expect said[0] == "From the book: Sí Beag\u{fffd}[8m, at 88 beats a minute."
+  })
+}
+
+test "a mistake with --abc exits with 2, and saves nothing" with scenarios {
+  (command, reason) = each(
+    ("--abc book.abc", `hydra: line 3: "?F|"`),
+    ("--abc book.abc --number 2", "line 4: X:2 begins a tune that has no K:"),
+    ("--abc book.abc --number 3", "over six hours"),
+    ("--abc book.abc --number 4 --tempo 60", "line 9: Q:fast"),
+    ("--abc book.abc --number 5", "no tune that begins with X:5"),
+    ("--abc -", "the book has no tune"),
+    ("--abc missing.abc", "missing.abc"),
+    ("--abc book.abc C", "either --abc or typed notes"),
+    ("--number 1", "--number needs --abc"),
+  )
+  with_tool(() => {
+    write_file("book.abc", "X:1\nK:C\nCD E?F|\nX:2\nX:3\nK:C\nC99999\nX:4\nQ:fast\nK:C\nC")
+    ran = run_command(command)
+    expect ran.exit_code == 2 and ran.stdout == "" and ran.stderr.contains(reason)
+    expect read_file_bytes("hydra.wav") is none
   })
 }

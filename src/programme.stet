@@ -1,9 +1,16 @@
 // What the listener is told about the fitting.
+import printf
 import ./fitting { Fitting }
 import ./heads
 import ./knit { Knit }
 import ./timing { Tempo }
 import ./tune { Step }
+
+pub fn book_line(title: Str, tempo: Tempo) -> Text {
+  // The title is from someone else's file, so it mustn't control the terminal.
+  shown = printf.replace_control_chars(title.replace("\t", " "))
+  "From the book: {shown}, at {tempo} beats a minute."
+}
 
 pub fn notes(steps: [Step], tempo: Tempo, fitting: Fitting, knit: Knit, seed: Int) -> Text {
   var lines: List<Text> = [

@@ -10,9 +10,9 @@ pub table Problem | message: LogLine {
   bad_unit        | "isn't a unit length, like 1/8"
   bad_tempo       | "isn't a tempo of at least 1 beat a minute, like 100 or 3/8=60"
   second_voice    | "is a second voice, and the pullover has only one neck"
-  unknown | "isn't ABC that the hydra can read"
-  bad_length | "needs a length above zero, like A2, A/ or A3/2"
-  out_of_range | "is out of reach: the heads sing from A0 to C8"
+  unknown         | "isn't ABC that the hydra can read"
+  bad_length      | "needs a length above zero, like A2, A/ or A3/2"
+  out_of_range    | "is out of reach: the heads sing from A0 to C8"
 }
 
 pub data Refusal { source: Source, problem: Problem }

@@ -61,9 +61,7 @@ fn read_symbol(edit scanner: Scanner, line: Size) -> Symbol {
 }
 
 // Passes over one thing that isn't sung, and says whether there was one.
-fn skip_unsung(edit scanner: Scanner) -> Bool {
-  not scanner.eat_while(blanks).is_empty()
-}
+fn skip_unsung(edit scanner: Scanner) -> Bool { not scanner.eat_while(blanks).is_empty() }
 
 pub fn read_line(line: Source) -> List<Token> {
   if fields.parse(line) is some(field) { return [Token { symbol: :field(field), source: line }] }
