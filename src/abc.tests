@@ -13,6 +13,13 @@ expect sung(each("^F\nF", "^F [K:Bb] F")) == "F#4 F#4"
 expect sung("A2 A/ A// A3/2 z x3") == "A4:2 A4:0.5 A4:0.25 A4:1.5 r r:3"
 expect sung("A,,,, c'''") == "A0 C8"
 
+// Broken rhythms and tuplets
+expect sung("A>B A < B") == "A4:1.5 B4:0.5 A4:0.5 B4:1.5"
+expect sung("A>>B A<<B") == "A4:1.75 B4:0.25 A4:0.25 B4:1.75"
+expect sung("A2>z z>|\nB A>B>c") == "A4:3 r:0.5 r:1.5 B4:0.5 A4:1.5 B4:0.75 C5:0.5"
+expect sung("(2AB c (4ABAB c") == "A4:1.5 B4:1.5 C5 A4:0.75 B4:0.75 A4:0.75 B4:0.75 C5"
+expect sung("(3 A3>z3 | B3 c") == "A4:3 r B4:2 C5"
+
 // Fields in the music
 expect sung("F\nK:G\nL:1/8\nF [K:none][L:1/2]F") == "F4 F#4:0.5 F4:2"
 expect sung("C % D\nw: a b\nM:2/4\nQ:fast\n[Q:0][r:a b] E") == "C4 E4"
@@ -40,4 +47,12 @@ test "a length or a pitch that can't be sung is refused" {
   expect refuses(length, length.first_bytes(9), "needs a length")
   pitch = each("_A,,,,", "^c'''", "C,,,,,,")
   expect refuses("C {pitch}", pitch, "out of reach")
+}
+
+test "a rhythm that's unknown or lacks its notes is refused" {
+  unknown = each(">>>", "><", "(1", "(5", "(33", "(3:2:3", "(3::")
+  expect refuses("A{unknown}BABAB", unknown, "isn't ABC")
+  expect refuses(each(">A", "A>|", "A> >B"), ">", "doesn't have the notes")
+  expect refuses("(3AB\n|", "(3", "doesn't have the notes")
+  expect refuses("(3A(2BAB", "(2", "inside another")
 }

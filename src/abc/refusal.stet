@@ -12,6 +12,8 @@ pub table Problem | message: LogLine {
   second_voice    | "is a second voice, and the pullover has only one neck"
   unknown         | "isn't ABC that the hydra can read"
   bad_length      | "needs a length above zero, like A2, A/ or A3/2"
+  lacks_notes | "doesn't have the notes that it needs"
+  nested_tuplet | "begins a tuplet inside another"
   out_of_range    | "is out of reach: the heads sing from A0 to C8"
 }
 

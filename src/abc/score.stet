@@ -9,10 +9,22 @@ import ./symbols { Token, Tone }
 // Each tone has its own accidental, or else the one from earlier in its bar. A rest has no tones.
 pub data Note { tones: List<Tone>, signature: Signature, beats: Fraction, source: Source }
 
+// A change to the length of the next `count` notes.
+type Stretch { count: Size, scale: Fraction, source: Source }
+
 type Reader {
   staff: Staff,
   accidentals: Map<Int, Int> = Map(),  // Those of this bar, by the natural that they change.
+  tuplet: Stretch? = none,
+  broken: Stretch? = none,
   notes: List<Note> = [],
+}
+
+// Returns what a stretch does to the next note, and counts that note off.
+fn next_scale(edit pending: Stretch?) -> Fraction {
+  stretch = pending.take() else return Fraction(1, 1)
+  if stretch.count > 1 { pending = Stretch { ..stretch, count: stretch.count - 1 } }
+  stretch.scale
 }
 
 fn Reader.add_note(edit self, take tones: List<Tone>, multiple: Fraction, source: Source) {
@@ -24,13 +36,25 @@ fn Reader.add_note(edit self, take tones: List<Tone>, multiple: Fraction, source
   // Music that comes before any V: field is in voice 1.
   if @staff.voice is none { @staff.voice = "1" }
 
-  beats = length.in_beats(@staff.unit.times(multiple))
+  scale = next_scale(edit @tuplet).times(next_scale(edit @broken))
+  beats = length.in_beats(@staff.unit.times(multiple).times(scale))
   @notes.push(Note { tones, signature: @staff.signature, beats, source })
 }
 
 fn Reader.add(edit self, token: Token) {
+  source = token.source
   match token.symbol {
-    :note(tones, multiple) => @add_note(tones, multiple, token.source)
+    :note(tones, multiple) => @add_note(tones, multiple, source)
+    :broken(before, after) => {
+      if @broken is not none { fail source.refusal(:lacks_notes) }
+      edit note = @notes.last() else fail source.refusal(:lacks_notes)
+      note.beats = note.beats.times(before)
+      @broken = Stretch { count: 1, scale: after, source }
+    }
+    :tuplet(count, scale) => {
+      if @tuplet is not none { fail source.refusal(:nested_tuplet) }
+      @tuplet = Stretch { count, scale, source }
+    }
     :bar => @accidentals.clear()
     :field(field) => @staff.apply(field)
   }
@@ -42,5 +66,6 @@ pub fn parse(lines: [Source], staff: Staff) -> List<Note> {
     for token in symbols.read_line(line) { reader.add(token) }
   }
 
+  if (reader.tuplet else reader.broken) is some(stretch) { fail stretch.source.refusal(:lacks_notes) }
   reader.notes
 }

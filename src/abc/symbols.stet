@@ -11,6 +11,8 @@ pub data Tone { letter: u8, natural: Int, accidental: Int? }
 
 pub type Symbol =
   | note(tones: List<Tone>, multiple: Fraction)  // A rest has no tones.
+  | broken(before: Fraction, after: Fraction)
+  | tuplet(count: Size, scale: Fraction)
   | bar
   | field(Field)
 
@@ -43,21 +45,47 @@ fn read_multiple(edit scanner: Scanner) -> Fraction {
   length.parse_multiple(scanner.eat_while(ascii_set("0123456789/"))) else fail Problem.bad_length
 }
 
-// Reads a field in brackets, if one comes next.
-fn read_field(edit scanner: Scanner, line: Size) -> Field? {
-  ['[', name, ':', ..] = scanner.rest.bytes else return none
-  if not name.is_letter() { return none }
-  text = scanner.eat_until(']')[1..]
-  if not scanner.eat("]") { fail Problem.unknown }
-  fields.parse(Source { line, text })
-}
-
-fn read_symbol(edit scanner: Scanner, line: Size) -> Symbol {
-  if read_field(edit scanner, line) is some(field) { return :field(field) }
-  if scanner.eat("|") { return :bar }
+fn read_note(edit scanner: Scanner) -> Symbol {
   if scanner.eat("z") or scanner.eat("x") { return :note([], read_multiple(edit scanner)) }
   tone = read_tone(edit scanner)
   :note([tone], read_multiple(edit scanner))
+}
+
+fn read_field(edit scanner: Scanner, line: Size) -> Symbol {
+  text = scanner.eat_until(']')[1..]
+  if not scanner.eat("]") { fail Problem.unknown }
+  :field(fields.parse(Source { line, text }) else fail Problem.unknown)
+}
+
+fn read_broken_rhythm(edit scanner: Scanner) -> Symbol {
+  match scanner.eat_while(ascii_set("<>")) {
+    ">" => :broken(Fraction(3, 2), Fraction(1, 2))
+    "<" => :broken(Fraction(1, 2), Fraction(3, 2))
+    ">>" => :broken(Fraction(7, 4), Fraction(1, 4))
+    "<<" => :broken(Fraction(1, 4), Fraction(7, 4))
+    else => fail Problem.unknown
+  }
+}
+
+// The colons of "(3::2" belong to the tuplet, and mustn't be taken for a repeat.
+fn read_tuplet(edit scanner: Scanner) -> Symbol {
+  _ = scanner.eat("(")
+  match scanner.eat_while(ascii_set("0123456789:")) {
+    "2" => :tuplet(2, Fraction(3, 2))
+    "3" => :tuplet(3, Fraction(2, 3))
+    "4" => :tuplet(4, Fraction(3, 4))
+    else => fail Problem.unknown
+  }
+}
+
+fn read_symbol(edit scanner: Scanner, line: Size) -> Symbol {
+  if scanner.eat("|") { return :bar }
+  match scanner.rest.bytes {
+    ['[', _, ':', ..] => read_field(edit scanner, line)
+    ['<' | '>', ..] => read_broken_rhythm(edit scanner)
+    ['(', ..] => read_tuplet(edit scanner)
+    else => read_note(edit scanner)
+  }
 }
 
 // Passes over one thing that isn't sung, and says whether there was one.
