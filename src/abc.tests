@@ -20,13 +20,21 @@ expect sung("A2>z z>|\nB A>B>c") == "A4:3 r:0.5 r:1.5 B4:0.5 A4:1.5 B4:0.75 C5:0
 expect sung("(2AB c (4ABAB c") == "A4:1.5 B4:1.5 C5 A4:0.75 B4:0.75 A4:0.75 B4:0.75 C5"
 expect sung("(3 A3>z3 | B3 c") == "A4:3 r B4:2 C5"
 
+// One neck
+expect sung("[CEG]2 [GEC] [C/G4]3 [ .C !trill!E ]") == "G4:2 G4 G4:1.5 E4"
+expect sung("[^^E_F] | [C,,,,,,C] [^CG] C") == "F#4 C4 G4 C#4"
+expect sung("(2[CE][DF] G [CE]>[DF]") == "E4:1.5 F4:1.5 G4 E4:1.5 F4:0.5"
+expect sung(`{ag}C {/^f}f {C,,,,,/>d}E (2A{g}B A>{g}B`) == "C4 F5 E4 A4:1.5 B4:1.5 A4:1.5 B4:0.5"
+expect sung(`"Am"(A !D.C.!B) "^50% |: é"((2.~HLMOPSTuvcd)`) == "A4 B4 C5:1.5 D5:1.5"
+expect sung("^F\\\nF \\ % more\nF") == "F#4 F#4 F#4"
+
 // Fields in the music
 expect sung("F\nK:G\nL:1/8\nF [K:none][L:1/2]F") == "F4 F#4:0.5 F4:2"
 expect sung("C % D\nw: a b\nM:2/4\nQ:fast\n[Q:0][r:a b] E") == "C4 E4"
 expect sung(each("V:alto\nC [V:alto] D", "C\nV:1\nD")) == "C4 D4"
 
 // Refusals
-expect sung("C\nD E?F| G") == `line 5: "?F|" isn't ABC that the hydra can read`
+expect sung("C\nD E?F| G") == "line 5: E?F| isn't ABC that the hydra can read"
 expect sung("C [K:H]").starts_with("line 4: K:H isn't a key")
 expect sung("C\n%\nL:1/0").starts_with("line 6: L:1/0 isn't a unit length")
 expect sung(each("[V:1] C\nV:2", "C\n[V:2] D")).starts_with("line 5: V:2 is a second voice")
@@ -55,4 +63,9 @@ test "a rhythm that's unknown or lacks its notes is refused" {
   expect refuses(each(">A", "A>|", "A> >B"), ">", "doesn't have the notes")
   expect refuses("(3AB\n|", "(3", "doesn't have the notes")
   expect refuses("(3A(2BAB", "(2", "inside another")
+}
+
+test "a chord, a grace note or a mark that's unclosed or holds something else is refused" {
+  text = each("[CE", "[]", "[Cz]", "[C|E]", `{ag`, `{a?}`, `}`, `"Am`, "!trill", "!D|E!", `\`)
+  expect refuses("C {text} D\nE", text.first_bytes(3), "isn't ABC")
 }

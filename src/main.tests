@@ -162,7 +162,7 @@ test "a book needn't be UTF-8, and its title can't control the terminal" with sc
 
 test "a mistake with --abc exits with 2, and saves nothing" with scenarios {
   (command, reason) = each(
-    ("--abc book.abc", `hydra: line 3: "?F|"`),
+    ("--abc book.abc", "hydra: line 3: E?F|"),
     ("--abc book.abc --number 2", "line 4: X:2 begins a tune that has no K:"),
     ("--abc book.abc --number 3", "over six hours"),
     ("--abc book.abc --number 4 --tempo 60", "line 9: Q:fast"),

@@ -19,7 +19,8 @@ fn as_beats(exact: Fraction) -> Beats? { Beats.of(try exact.to_float()) }
 pub fn steps(notes: [Note]) -> List<Step> {
   var sung = List<Step>()
   for note in notes {
-    pitch = note.tones.first().map(tone => pitch_of(tone, note))
+    pitch =
+      note.tones.max_by(tone => height(tone, note.signature)).map(tone => pitch_of(tone, note))
     beats = as_beats(note.beats) else fail note.source.refusal(:bad_length)
     sung.push(Step { pitch, beats })
   }

@@ -1,4 +1,5 @@
 // Why an ABC tune can't be sung, and where.
+import system
 
 // Some text from the file, whose lines are counted from 1.
 pub data Source { line: Size, text: Text }
@@ -12,15 +13,18 @@ pub table Problem | message: LogLine {
   second_voice    | "is a second voice, and the pullover has only one neck"
   unknown         | "isn't ABC that the hydra can read"
   bad_length      | "needs a length above zero, like A2, A/ or A3/2"
-  lacks_notes | "doesn't have the notes that it needs"
-  nested_tuplet | "begins a tuplet inside another"
+  lacks_notes     | "doesn't have the notes that it needs"
+  nested_tuplet   | "begins a tuplet inside another"
   out_of_range    | "is out of reach: the heads sing from A0 to C8"
 }
 
 pub data Refusal { source: Source, problem: Problem }
 
 pub Refusal is Shown {
-  fn text(self) -> LogLine { "line {@source.line}: {@source.text} {@problem.message}" }
+  fn text(self) -> LogLine {
+    // Quoting would escape the quotes and backslashes that ABC is full of.
+    "line {@source.line}: {system.unquoted_line(@source.text)} {@problem.message}"
+  }
 }
 
 pub fn Source.refusal(self, problem: Problem) -> Refusal { Refusal { source: self, problem } }

@@ -66,6 +66,9 @@ pub fn parse(lines: [Source], staff: Staff) -> List<Note> {
     for token in symbols.read_line(line) { reader.add(token) }
   }
 
-  if (reader.tuplet else reader.broken) is some(stretch) { fail stretch.source.refusal(:lacks_notes) }
+  if (reader.tuplet else reader.broken) is some(stretch) {
+    fail stretch.source.refusal(:lacks_notes)
+  }
+
   reader.notes
 }

@@ -18,7 +18,7 @@ pub type Symbol =
 
 pub data Token { symbol: Symbol, source: Source }
 
-const blanks = ascii_set(" \t")
+const ignored = ascii_set(" \t().~HLMOPSTuv")
 
 table semitones(accidental: Str) -> Int? {
   "^^" => 2
@@ -45,6 +45,57 @@ fn read_multiple(edit scanner: Scanner) -> Fraction {
   length.parse_multiple(scanner.eat_while(ascii_set("0123456789/"))) else fail Problem.bad_length
 }
 
+// Reads from the opening mark that comes next up to `close`, and returns what's between them.
+fn read_enclosed(edit scanner: Scanner, close: Ascii) -> Text {
+  _ = scanner.next()
+  inside = scanner.eat_until(close)
+  if scanner.next() is none { fail Problem.unknown }
+  inside
+}
+
+// Passes over one blank, slur, quotation or decoration, and says whether there was one.
+fn skip_mark(edit scanner: Scanner) -> Bool {
+  match scanner.rest.bytes {
+    ['(', '0'..='9', ..] => return false
+    ['"', ..] => _ = read_enclosed(edit scanner, '"')
+    ['!', ..] => {
+      // Old books break lines with a lone !, and the notes between two of those mustn't be lost.
+      name = read_enclosed(edit scanner, '!')
+      if name.find_in(ascii_set(" \t|")) is not none { fail Problem.unknown }
+    }
+    ['\\'] => _ = scanner.next()
+    [byte, ..] if ignored.has(byte) => _ = scanner.next()
+    else => return false
+  }
+
+  true
+}
+
+fn skip_grace_notes(edit scanner: Scanner) -> Bool {
+  if not scanner.eat("\{") { return false }
+  _ = scanner.eat("/")
+  while not scanner.eat("}") {
+    if skip_mark(edit scanner) { continue }
+    _ = read_tone(edit scanner)
+    scanner.skip_while(ascii_set("0123456789/<>-"))
+  }
+
+  true
+}
+
+fn read_chord(edit scanner: Scanner) -> Symbol {
+  _ = scanner.eat("[")
+  var tones = List<Tone>(), multiples = List<Fraction>()
+  while not scanner.eat("]") {
+    if skip_mark(edit scanner) { continue }
+    tones.push(read_tone(edit scanner))
+    multiples.push(read_multiple(edit scanner))
+  }
+
+  first = multiples.first() else fail Problem.unknown
+  :note(tones, first.times(read_multiple(edit scanner)))
+}
+
 fn read_note(edit scanner: Scanner) -> Symbol {
   if scanner.eat("z") or scanner.eat("x") { return :note([], read_multiple(edit scanner)) }
   tone = read_tone(edit scanner)
@@ -52,8 +103,7 @@ fn read_note(edit scanner: Scanner) -> Symbol {
 }
 
 fn read_field(edit scanner: Scanner, line: Size) -> Symbol {
-  text = scanner.eat_until(']')[1..]
-  if not scanner.eat("]") { fail Problem.unknown }
+  text = read_enclosed(edit scanner, ']')
   :field(fields.parse(Source { line, text }) else fail Problem.unknown)
 }
 
@@ -82,14 +132,12 @@ fn read_symbol(edit scanner: Scanner, line: Size) -> Symbol {
   if scanner.eat("|") { return :bar }
   match scanner.rest.bytes {
     ['[', _, ':', ..] => read_field(edit scanner, line)
+    ['[', ..] => read_chord(edit scanner)
     ['<' | '>', ..] => read_broken_rhythm(edit scanner)
     ['(', ..] => read_tuplet(edit scanner)
     else => read_note(edit scanner)
   }
 }
-
-// Passes over one thing that isn't sung, and says whether there was one.
-fn skip_unsung(edit scanner: Scanner) -> Bool { not scanner.eat_while(blanks).is_empty() }
 
 pub fn read_line(line: Source) -> List<Token> {
   if fields.parse(line) is some(field) { return [Token { symbol: :field(field), source: line }] }
@@ -97,12 +145,13 @@ pub fn read_line(line: Source) -> List<Token> {
   while not scanner.is_at_end() {
     start = scanner.offset()
     symbol = {
-      if skip_unsung(edit scanner) { continue }
+      if skip_mark(edit scanner) or skip_grace_notes(edit scanner) { continue }
       read_symbol(edit scanner, line.line)
     } catch problem {
-      // The rest of the word helps to find the mistake.
-      _ = scanner.eat_until_one_of(blanks)
-      fail Source { line: line.line, text: scanner.text_since(start) }.refusal(problem)
+      // The whole word makes the mistake easier to find.
+      word_start = line.text[..start].find_last(' ').map(space => space + 1) else 0
+      _ = scanner.eat_until(' ')
+      fail Source { line: line.line, text: scanner.text_since(word_start) }.refusal(problem)
     }
 
     source = Source { line: line.line, text: scanner.text_since(start) }
