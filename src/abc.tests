@@ -28,6 +28,23 @@ expect sung(`{ag}C {/^f}f {C,,,,,/>d}E (2A{g}B A>{g}B`) == "C4 F5 E4 A4:1.5 B4:1
 expect sung(`"Am"(A !D.C.!B) "^50% |: é"((2.~HLMOPSTuvcd)`) == "A4 B4 C5:1.5 D5:1.5"
 expect sung("^F\\\nF \\ % more\nF") == "F#4 F#4 F#4"
 
+// Repeats
+expect sung(each("C |: D :| E", "C ||: D :|| E", "C [|: D :|] E")) == "C4 D4 D4 E4"
+expect sung("|: C {each("::", ":|:", ":||:", ":|\n|:", ":|")} D :|") == "C4 C4 D4 D4"
+expect sung("C {each("||", "[|", "|]")} D | E :|") == "C4 D4 E4 D4 E4"
+expect sung("|: C {each("||", "[|", "|]")} D :|") == "C4 D4 C4 D4"
+expect sung("C :: D || E :| F || G :|") == "C4 C4 D4 E4 D4 E4 F4 G4 G4"
+expect sung("|: C |: D :| E |: F") == "C4 D4 D4 E4 F4"
+expect sung(each("|: C |1 D :|2 E", "C [1 D :| [2 E", "|:C|[1D:|]\n|2E")) == "C4 D4 C4 E4"
+expect sung("|: C |1 D :|2 E |: F |1 G :|2 A |]") == "C4 D4 C4 E4 F4 G4 F4 A4"
+expect sung("|: A |1 B :|2 C :|") == "A4 B4 A4 C4 C4" and sung("C |1 D |]") == "C4 D4"
+expect sung("C\nD:|\nw:| la\nE::F:|") == "C4 D4 C4 D4 E4 E4 F4 F4"
+
+// Each pass has the key, unit length and accidentals of the place where it's written.
+expect sung("F [K:G] [L:1/8] F :| F") == "F4 F#4:0.5 F4 F#4:0.5 F#4:0.5"
+expect sung("F ^F :| F") == "F4 F#4 F4 F#4 F4"
+expect sung("F |1 [K:G] F :|2 F") == "F4 F#4 F4 F#4"
+
 // Fields in the music
 expect sung("F\nK:G\nL:1/8\nF [K:none][L:1/2]F") == "F4 F#4:0.5 F4:2"
 expect sung("C % D\nw: a b\nM:2/4\nQ:fast\n[Q:0][r:a b] E") == "C4 E4"
@@ -68,4 +85,10 @@ test "a rhythm that's unknown or lacks its notes is refused" {
 test "a chord, a grace note or a mark that's unclosed or holds something else is refused" {
   text = each("[CE", "[]", "[Cz]", "[C|E]", `{ag`, `{a?}`, `}`, `"Am`, "!trill", "!D|E!", `\`)
   expect refuses("C {text} D\nE", text.first_bytes(3), "isn't ABC")
+}
+
+test "a repeat with more passes, or a stray second ending, is refused" {
+  text = each("|::", "::|", ":::", "|3", "[3", ":|3", "|12", "|1,2", "[1-2", "[|]")
+  expect refuses("C {text} D", text, "isn't ABC")
+  expect refuses(each("|: C [2 D :|", "C [1 D [2 E"), "[2", "doesn't follow a :|")
 }

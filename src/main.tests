@@ -131,7 +131,7 @@ fn said_of(book: [u8], options: Str = "") -> List<Text> {
 }
 
 test "an ABC tune is sung from a file or from standard input" with scenarios {
-  book = "X:1\nT:Sharps\nM:4/4\nL:1/4\nK:D\nF =F F f | F _B, B, c' | z/ A3/2 d2 |\n"
+  book = "X:1\nT:Sharps\nM:4/4\nL:1/4\nK:D\nF =F F f | F _B, B, c' | z/ A3/2 d2 |]\n"
   with_tool(() => {
     said = said_of(book)
     expect said.has("From the book: Sharps, at 88 beats a minute.")

@@ -1,8 +1,9 @@
-// Turns notes, in the order that they're sung, into the hydra's steps.
+// Turns a score into the steps that the hydra sings.
 import ../tune { Beats, Pitch, Step }
 import ./fraction { Fraction }
 import ./key { Signature }
-import ./score { Note }
+import ./repeats
+import ./score { Item, Note }
 import ./symbols { Tone }
 
 // A tone's MIDI number, whether or not a head can reach it.
@@ -16,9 +17,10 @@ fn pitch_of(tone: Tone, note: Note) -> Pitch {
 
 fn as_beats(exact: Fraction) -> Beats? { Beats.of(try exact.to_float()) }
 
-pub fn steps(notes: [Note]) -> List<Step> {
+pub fn steps(items: [Item]) -> List<Step> {
   var sung = List<Step>()
-  for note in notes {
+  for at in repeats.order(items) {
+    :note(note) = items[at] else continue
     pitch =
       note.tones.max_by(tone => height(tone, note.signature)).map(tone => pitch_of(tone, note))
     beats = as_beats(note.beats) else fail note.source.refusal(:bad_length)

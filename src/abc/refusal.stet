@@ -15,6 +15,7 @@ pub table Problem | message: LogLine {
   bad_length      | "needs a length above zero, like A2, A/ or A3/2"
   lacks_notes     | "doesn't have the notes that it needs"
   nested_tuplet   | "begins a tuplet inside another"
+  stray_ending    | "is a second ending that doesn't follow a :|"
   out_of_range    | "is out of reach: the heads sing from A0 to C8"
 }
 

@@ -9,6 +9,8 @@ import ./symbols { Token, Tone }
 // Each tone has its own accidental, or else the one from earlier in its bar. A rest has no tones.
 pub data Note { tones: List<Tone>, signature: Signature, beats: Fraction, source: Source }
 
+pub type Item = note(Note) | repeat_start | repeat_end | double_bar | first_ending
+
 // A change to the length of the next `count` notes.
 type Stretch { count: Size, scale: Fraction, source: Source }
 
@@ -17,7 +19,7 @@ type Reader {
   accidentals: Map<Int, Int> = Map(),  // Those of this bar, by the natural that they change.
   tuplet: Stretch? = none,
   broken: Stretch? = none,
-  notes: List<Note> = [],
+  items: List<Item> = [],
 }
 
 // Returns what a stretch does to the next note, and counts that note off.
@@ -38,7 +40,12 @@ fn Reader.add_note(edit self, take tones: List<Tone>, multiple: Fraction, source
 
   scale = next_scale(edit @tuplet).times(next_scale(edit @broken))
   beats = length.in_beats(@staff.unit.times(multiple).times(scale))
-  @notes.push(Note { tones, signature: @staff.signature, beats, source })
+  @items.push(:note(Note { tones, signature: @staff.signature, beats, source }))
+}
+
+// The note that was just read, with at most plain bar lines after it.
+fn Reader.latest_note(self) -> edit Note? {
+  if edit @items.last() is some(:note(note)) { note } else { none }
 }
 
 fn Reader.add(edit self, token: Token) {
@@ -47,7 +54,7 @@ fn Reader.add(edit self, token: Token) {
     :note(tones, multiple) => @add_note(tones, multiple, source)
     :broken(before, after) => {
       if @broken is not none { fail source.refusal(:lacks_notes) }
-      edit note = @notes.last() else fail source.refusal(:lacks_notes)
+      edit note = @latest_note() else fail source.refusal(:lacks_notes)
       note.beats = note.beats.times(before)
       @broken = Stretch { count: 1, scale: after, source }
     }
@@ -55,12 +62,22 @@ fn Reader.add(edit self, token: Token) {
       if @tuplet is not none { fail source.refusal(:nested_tuplet) }
       @tuplet = Stretch { count, scale, source }
     }
-    :bar => @accidentals.clear()
+    :bar(bar) => {
+      @accidentals.clear()
+      if bar.ends_repeat { @items.push(:repeat_end) }
+      if bar.is_double and not bar.ends_repeat { @items.push(:double_bar) }
+      if bar.starts_repeat { @items.push(:repeat_start) }
+    }
+    :first_ending => @items.push(:first_ending)
+    // It needs no item, since whatever follows a repeat is sung after its second pass.
+    :second_ending => if @items.last() is not some(:repeat_end) {
+      fail source.refusal(:stray_ending)
+    }
     :field(field) => @staff.apply(field)
   }
 }
 
-pub fn parse(lines: [Source], staff: Staff) -> List<Note> {
+pub fn parse(lines: [Source], staff: Staff) -> List<Item> {
   var reader = Reader { staff }
   for line in lines {
     for token in symbols.read_line(line) { reader.add(token) }
@@ -70,5 +87,5 @@ pub fn parse(lines: [Source], staff: Staff) -> List<Note> {
     fail stretch.source.refusal(:lacks_notes)
   }
 
-  reader.notes
+  reader.items
 }

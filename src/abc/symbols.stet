@@ -9,11 +9,15 @@ import ./refusal { Problem, Source }
 // A written pitch. `natural` is the MIDI number of its letter in its octave.
 pub data Tone { letter: u8, natural: Int, accidental: Int? }
 
+pub data Bar { ends_repeat: Bool, is_double: Bool, starts_repeat: Bool }
+
 pub type Symbol =
   | note(tones: List<Tone>, multiple: Fraction)  // A rest has no tones.
   | broken(before: Fraction, after: Fraction)
   | tuplet(count: Size, scale: Fraction)
-  | bar
+  | bar(Bar)
+  | first_ending
+  | second_ending
   | field(Field)
 
 pub data Token { symbol: Symbol, source: Source }
@@ -128,9 +132,35 @@ fn read_tuplet(edit scanner: Scanner) -> Symbol {
   }
 }
 
+fn read_bar(edit scanner: Scanner) -> Symbol {
+  ends_repeat = scanner.eat(":")
+  start = scanner.offset()
+  if not scanner.eat("[|") and not scanner.eat_while("|").is_empty() { _ = scanner.eat("]") }
+  strokes = scanner.offset() - start
+  starts_repeat = scanner.eat(":")
+
+  // Only "::" needs no stroke. "::|" would ask for a third pass.
+  if strokes == 0 and (not starts_repeat or scanner.peek_byte() is some('|' | ':')) {
+    fail Problem.unknown
+  }
+
+  :bar(Bar { ends_repeat, is_double: strokes > 1, starts_repeat })
+}
+
+fn read_ending(edit scanner: Scanner) -> Symbol {
+  _ = scanner.eat("[")
+  match scanner.eat_while(ascii_set("0123456789,-")) {
+    "1" => :first_ending
+    "2" => :second_ending
+    else => fail Problem.unknown
+  }
+}
+
 fn read_symbol(edit scanner: Scanner, line: Size) -> Symbol {
-  if scanner.eat("|") { return :bar }
   match scanner.rest.bytes {
+    ['|' | ':', ..] | ['[', '|', ..] => read_bar(edit scanner)
+    ['[', '0'..='9', ..] => read_ending(edit scanner)
+    ['0'..='9', ..] if scanner.text_since(0).ends_with("|") => read_ending(edit scanner)
     ['[', _, ':', ..] => read_field(edit scanner, line)
     ['[', ..] => read_chord(edit scanner)
     ['<' | '>', ..] => read_broken_rhythm(edit scanner)
@@ -139,8 +169,16 @@ fn read_symbol(edit scanner: Scanner, line: Size) -> Symbol {
   }
 }
 
+// A line such as "A:|" looks like a field, but is a note at the end of a repeat.
+fn is_note_and_repeat(line: Str) -> Bool {
+  line.bytes is ['A'..='G' | 'a'..='g' | 'x' | 'z', ':', '|' | ':', ..]
+}
+
 pub fn read_line(line: Source) -> List<Token> {
-  if fields.parse(line) is some(field) { return [Token { symbol: :field(field), source: line }] }
+  if not is_note_and_repeat(line.text) and fields.parse(line) is some(field) {
+    return [Token { symbol: :field(field), source: line }]
+  }
+
   var scanner = scan.new(line.text), tokens = List<Token>()
   while not scanner.is_at_end() {
     start = scanner.offset()
