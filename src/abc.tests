@@ -45,6 +45,20 @@ expect sung("F [K:G] [L:1/8] F :| F") == "F4 F#4:0.5 F4 F#4:0.5 F#4:0.5"
 expect sung("F ^F :| F") == "F4 F#4 F4 F#4 F4"
 expect sung("F |1 [K:G] F :|2 F") == "F4 F#4 F4 F#4"
 
+// Ties
+expect sung("C-C C- | C2-\nC (C)-\{d}C") == "C4:2 C4:4 C4:2"
+expect sung("C-D C-c C-z C z-z C-") == "C4 D4 C4 C5 C4 r C4 r r C4"
+expect sung("^C-_D C/10-C/5 (3C/-C/-C/-(3C/-C/-C/") == "C#4:2 C#4:0.3 C#4:2"
+expect sung("^F-|F F ^F F-|F-|F F") == "F#4:2 F4 F#4 F#4:3 F4"
+expect sung("^F-|=F ^F-|f ^F-|z F") == "F#4 F4 F#4 F5 F#4 r F4"
+expect sung("F-|[K:G] F =F-|F F") == "F4 F#4 F4:2 F#4"
+expect sung("__d'''-|d'''") == "C8:2"
+expect sung("[CG]-[EG] [CG-]G [C-G][CG] ^F-|[DF]") == "G4:2 G4:2 G4 G4 F#4:2"
+expect sung("|: F G ^F- :| A") == "F4 G4 F#4:2 G4 F#4 A4"
+expect sung("C- |: C ^F- |1 F :|2 F2") == "C4:2 F#4:2 C4 F#4:3"
+expect sung("|: C |1 D- :|2 D") == "C4 D4 C4 D4"
+expect refuses(each("-C", "C :|-C"), "-", "doesn't have the notes")
+
 // Fields in the music
 expect sung("F\nK:G\nL:1/8\nF [K:none][L:1/2]F") == "F4 F#4:0.5 F4:2"
 expect sung("C % D\nw: a b\nM:2/4\nQ:fast\n[Q:0][r:a b] E") == "C4 E4"

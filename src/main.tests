@@ -179,3 +179,68 @@ test "a mistake with --abc exits with 2, and saves nothing" with scenarios {
     expect read_file_bytes("hydra.wav") is none
   })
 }
+
+test "the tune is shown as it's sung, after repeats, ties and chords" with scenarios {
+  (book, notes) = each(
+    (
+      "X:1\r\nL:1/4\r\nK:C\r\nG, |: C D |1 E2 :|2 G2 || F [K:G] [L:1/8] F :|\r\n",
+      "G3 C4 D4 E4:2 C4 D4 G4:2 F4 F#4:0.5 F4 F#4:0.5",
+    ),
+    (
+      "X:1\nM:C\nK:C\nC2 C2 ^F4- | F2 F2 G2-A2 | (3c3d3e3 c/-c3/2 |]\n",
+      "C4 C4 F#4:3 F4 G4 A4 C5 D5 E5 C5",
+    ),
+    (ornamented, "G4:1.5 Bb4:0.5 A4 Eb5:0.25 D5:0.75 G4:2"),
+  )
+  with_tool(() => { expect said_of(book).has("The tune: {notes}") })
+}
+
+const ornamented = """
+  X:1
+  M:2/4
+  K:Gm
+  "Gm"\{ag}G4>!trill!B4 | ([DA^F]4 ~e2<.d2) |\\
+  % nearly home
+  [G,8G4] |]
+  w: hush now, lit-tle heads
+  """
+
+const bedtime_book = """
+  Tunes for bedtime
+
+  X:1
+  T:Broken
+  K:C
+  CD E?F|
+
+  X:7
+  T:The Woolly Jig
+  T:Another Name
+  R:jig
+  M:6/8
+  Q:"Gently" 3/8=45
+  K:Ador
+  A>Bc F2G|]
+  """
+
+test "--number picks a tune, whatever is wrong with the others" with scenarios {
+  (option, tempo) = each(("", 68), ("--tempo 88", 88))
+  with_tool(() => {
+    said = said_of(bedtime_book, "--number 7 {option}")
+    expect said.has("From the book: The Woolly Jig, at {tempo} beats a minute.")
+    expect run_command("--abc book.abc") == CommandResult {
+      exit_code: 2,
+      stderr: "hydra: line 6: E?F| isn't ABC that the hydra can read\n",
+    }
+  })
+}
+
+test "slowing and the six-hour limit apply after repeats and ties" with scenarios {
+  with_tool(() => {
+    said = said_of("X:1\nL:1/8\nQ:1/4=240\nK:C\nC//-C2 \{d}E G2|]\n")
+    expect said.has("From the book: untitled, at 240 beats a minute.")
+    expect said.has("The hydra won't be hurried, and takes it at 200 beats a minute.")
+    ran = run_command("--abc -", input: "X:1\nL:1/4\nQ:1\nK:C\nC181:|")
+    expect ran.exit_code == 2 and ran.stderr.contains("over six hours")
+  })
+}

@@ -1,31 +1,67 @@
-// Turns a score into the steps that the hydra sings.
+// Turns a score into the steps that the hydra sings. A tie leads to the next note that's sung, so
+// ties can only be followed once the repeats have been.
 import ../tune { Beats, Pitch, Step }
 import ./fraction { Fraction }
 import ./key { Signature }
+import ./refusal { Source }
 import ./repeats
 import ./score { Item, Note }
 import ./symbols { Tone }
+
+// A note or a rest as it's sung, before any tie joins it to the next.
+data Sound { pitch: Pitch?, beats: Fraction, is_tied: Bool, source: Source }
 
 // A tone's MIDI number, whether or not a head can reach it.
 fn height(tone: Tone, signature: Signature) -> Int {
   tone.natural + (tone.accidental else key.shift(signature, tone.letter))
 }
 
-fn pitch_of(tone: Tone, note: Note) -> Pitch {
-  Pitch.of(height(tone, note.signature)) else fail note.source.refusal(:out_of_range)
+// A tie carries its accidental over a bar line.
+fn after_tie(tone: Tone, previous: Tone?) -> Tone {
+  tied = previous else return tone
+  if not tied.is_tied or tied.natural != tone.natural { return tone }
+  Tone { ..tone, accidental: tone.accidental else tied.accidental }
 }
 
-fn as_beats(exact: Fraction) -> Beats? { Beats.of(try exact.to_float()) }
+fn sound_of(note: Note, highest: Tone?) -> Sound {
+  pitch = highest.map(tone => {
+    Pitch.of(height(tone, note.signature)) else fail note.source.refusal(:out_of_range)
+  })
 
-pub fn steps(items: [Item]) -> List<Step> {
-  var sung = List<Step>()
+  Sound { pitch, beats: note.beats, is_tied: highest?.is_tied else false, source: note.source }
+}
+
+fn sounds_of(items: [Item]) -> List<Sound> {
+  var sounds = List<Sound>(), previous: Tone? = none
   for at in repeats.order(items) {
     :note(note) = items[at] else continue
-    pitch =
-      note.tones.max_by(tone => height(tone, note.signature)).map(tone => pitch_of(tone, note))
-    beats = as_beats(note.beats) else fail note.source.refusal(:bad_length)
-    sung.push(Step { pitch, beats })
+    tones = note.tones.map(tone => after_tie(tone, previous))
+    highest = tones.max_by(tone => height(tone, note.signature))
+    sounds.push(sound_of(note, highest))
+    previous = highest
   }
 
-  sung
+  sounds
+}
+
+fn join_ties(sounds: [Sound]) -> List<Sound> {
+  var joined = List<Sound>()
+  for sound in sounds {
+    if edit joined.last() is some(held) and held.is_tied and held.pitch == sound.pitch {
+      held.beats = held.beats.plus(sound.beats)
+      held.is_tied = sound.is_tied
+    } else {
+      joined.push(sound)
+    }
+  }
+
+  joined
+}
+
+fn Sound.step(self) -> Step? {
+  Step { pitch: @pitch, beats: try Beats.of(try @beats.to_float()) }
+}
+
+pub fn steps(items: [Item]) -> List<Step> {
+  join_ties(sounds_of(items)).map(sound => sound.step() else fail sound.source.refusal(:bad_length))
 }

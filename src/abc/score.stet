@@ -52,6 +52,10 @@ fn Reader.add(edit self, token: Token) {
   source = token.source
   match token.symbol {
     :note(tones, multiple) => @add_note(tones, multiple, source)
+    :tie => {
+      edit note = @latest_note() else fail source.refusal(:lacks_notes)
+      for edit tone in note.tones { tone.is_tied = true }
+    }
     :broken(before, after) => {
       if @broken is not none { fail source.refusal(:lacks_notes) }
       edit note = @latest_note() else fail source.refusal(:lacks_notes)

@@ -7,12 +7,13 @@ import ./length
 import ./refusal { Problem, Source }
 
 // A written pitch. `natural` is the MIDI number of its letter in its octave.
-pub data Tone { letter: u8, natural: Int, accidental: Int? }
+pub data Tone { letter: u8, natural: Int, accidental: Int?, is_tied: Bool = false }
 
 pub data Bar { ends_repeat: Bool, is_double: Bool, starts_repeat: Bool }
 
 pub type Symbol =
   | note(tones: List<Tone>, multiple: Fraction)  // A rest has no tones.
+  | tie
   | broken(before: Fraction, after: Fraction)
   | tuplet(count: Size, scale: Fraction)
   | bar(Bar)
@@ -92,8 +93,10 @@ fn read_chord(edit scanner: Scanner) -> Symbol {
   var tones = List<Tone>(), multiples = List<Fraction>()
   while not scanner.eat("]") {
     if skip_mark(edit scanner) { continue }
-    tones.push(read_tone(edit scanner))
+    tone = read_tone(edit scanner)
     multiples.push(read_multiple(edit scanner))
+    while skip_mark(edit scanner) {}
+    tones.push(Tone { ..tone, is_tied: scanner.eat("-") })
   }
 
   first = multiples.first() else fail Problem.unknown
@@ -157,6 +160,7 @@ fn read_ending(edit scanner: Scanner) -> Symbol {
 }
 
 fn read_symbol(edit scanner: Scanner, line: Size) -> Symbol {
+  if scanner.eat("-") { return :tie }
   match scanner.rest.bytes {
     ['|' | ':', ..] | ['[', '|', ..] => read_bar(edit scanner)
     ['[', '0'..='9', ..] => read_ending(edit scanner)
