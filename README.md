@@ -20,12 +20,54 @@ rest. Each lasts a beat, or as many as follow its colon. Commas and bar lines ar
 |-|-|
 | `-s`, `--seed N` | Picks the heads' names and tempers, and makes up a lullaby if there's no tune. The default is 1. |
 | `-k`, `--knit NAME` | `lace`, `jersey` (the default), `cable` or `rib`, from airy to purring. |
-| `-t`, `--tempo N` | Beats a minute. The default is 88. |
+| `-t`, `--tempo N` | Beats a minute. The default is an ABC tune's own, or else 88. |
+| `--abc FILE` | Sings the first tune of an ABC file, in place of typed notes. `-` is standard input. |
+| `--number N` | With `--abc`, sings the first tune whose `X:` is N. |
 | `-o`, `--out FILE` | Where to save the WAV, replacing what's there. The default is hydra.wav, and `-` prints it. |
 
 The heads are introduced on standard error, along with the tune, in a form that you can edit and
 give back. The exit code is 2 for a mistake in the request, and 1 if the WAV couldn't be saved.
 If you stop it with Ctrl-C, the old file is kept, and the unfinished one is removed.
+
+## Tunes from ABC files
+
+With this in book.abc, run `tmp/main --abc book.abc`.
+
+    X:7
+    T:The Woolly Jig
+    M:6/8
+    Q:"Gently" 3/8=45
+    K:Ador
+    |: "Am"A>Bc {g}F2G |1 [EA]3 :|2 A3- | A3 |]
+
+Standard error then includes these lines. Typing that tune back with `--tempo 68`, and the same
+seed and knit, gives the very same WAV.
+
+    From the book: The Woolly Jig, at 68 beats a minute.
+    The tune: A4:0.75 B4:0.25 C5:0.5 F#4 G4:0.5 A4:1.5 A4:0.75 B4:0.25 C5:0.5 F#4 G4:0.5 A4:3
+
+A tune runs from its `X:` to a blank line, another `X:` or the end. The hydra reads:
+
+- **Fields.** `K:` ends the header, and is `none` or a major, minor or modal key of up to seven
+  sharps or flats. `L:` is the unit length. Without it, that's 1/16 if the header's `M:` is under
+  3/4, and otherwise 1/8. `K:` and `L:` may change midway, on their own line or as in `[K:D]`.
+- **Pitch.** `C` is C4, `c` is C5, and `,` and `'` change the octave. `^`, `^^`, `_`, `__` and `=`
+  override the key, for that letter in that octave, until the bar ends.
+- **Length.** A beat is a quarter note. It knows `A2`, `A/`, `A//`, `A3/2`, the broken rhythms `>`,
+  `<`, `>>` and `<<`, the tuplets `(2`, `(3` and `(4`, and the rests `z` and `x`.
+- **Repeats.** `|:`, `:|`, `::`, `:|:`, and first and second endings. With no `|:` open, a repeat
+  goes back to the latest `:|`, `||`, `[|` or `|]`, or else the start. The second pass has the key
+  and unit length of the first.
+- **Ties.** `-` joins a note to the next one sung, and carries its accidental to that note alone.
+- **Chords.** There's only one neck, so the highest note is sung, for the length of the first.
+- **Tempo.** The header's `Q:100` or `Q:3/8=60`, rounded to whole beats a minute, halves up.
+
+It ignores everything outside the tune, other fields, a later `Q:` or `M:`, `%` comments, grace
+notes, a chord's lower notes, slurs, quoted text, decorations (`!trill!` and any of `.~HLMOPSTuv`),
+a line's closing `\`, and a tie to another pitch, a rest or nothing.
+
+Anything else in the music, a second voice, a bad `K:`, `L:` or `Q:`, or a sung note out of range is
+refused, with its text and its line. Then nothing is saved. NOTES.md has the finer points.
 
 ## What's proved
 
@@ -56,9 +98,9 @@ that didn't come from the seed.
 
 ## What's only tested
 
-Reading the tune and the options, saving the file or stopping partway, that a tune of up to six
-hours is accepted, how often heads stray, finding the home chord, a lullaby's bars and its scale,
-and all of turning the heads' movements into sound.
+Reading the options and the tune, typed or in ABC, saving the file or stopping partway, that a tune
+of up to six hours is accepted, how often heads stray, finding the home chord, a lullaby's bars and
+its scale, and all of turning the heads' movements into sound.
 
 Every pitch, in every temper and knit, is tested to brighten on its way out of the wool. The tests
 measure the sound of some chosen tunes and seeds for these:
