@@ -106,3 +106,88 @@ test "a repeat with more passes, or a stray second ending, is refused" {
   expect refuses("C {text} D", text, "isn't ABC")
   expect refuses(each("|: C [2 D :|", "C [1 D [2 E"), "[2", "doesn't follow a :|")
 }
+
+// A plain model of keys, accidentals, ties and repeats together. It has few pitches, so they meet.
+table Place | spelling: Str | white_key: Int | in_g: Int {
+  low_f     | "F"           | 65             | 1
+  low_g     | "G"           | 67             | 0
+  high_f    | "f"           | 77             | 1
+}
+
+type Shift = Int where -1 <= it <= 1
+type Thirds = Int where 1 <= it <= 4
+type Event = note(Place, Shift?, Thirds, Bool) | rest | bar | key_of_g(Bool)
+data Section { body: List<Event>, endings: (List<Event>, List<Event>)? }
+
+fn spelled(events: [Event]) -> Text {
+  var music = ""
+  for event in events {
+    match event {
+      :note(place, shift, thirds, is_tied) => {
+        if shift is some(semitones) { music.add(["_", "=", "^"][semitones + 1]) }
+        music.add("{place.spelling}{thirds}/3{if is_tied { "-" } else { "" }}")
+      }
+      :rest => music.add("z")
+      :bar => music.add(" | ")
+      :key_of_g(is_g) => music.add(if is_g { "[K:G]" } else { "[K:C]" })
+    }
+  }
+
+  music
+}
+
+type Player {
+  is_in_g: Bool = false,
+  tie: (Place, Shift?)? = none,
+  played: List<(tune.Pitch?, Int)> = [],  // Lengths are in thirds of a beat.
+}
+
+fn Player.play(edit self, events: [Event]) {
+  var bar = Map<Place, Shift>()
+  for event in events {
+    match event {
+      :note(place, own, thirds, is_tied) => {
+        if own is some(semitones) { bar[place] = semitones }
+        var shift: Shift? = bar.get(place)
+        if shift is none and @tie is some((from, carried)) and from == place { shift = carried }
+        pitch: tune.Pitch = place.white_key + (shift else if @is_in_g { place.in_g } else { 0 })
+        if @tie is none or @played[@played.size - 1].0 != pitch { @played.push((pitch, 0)) }
+        @played[@played.size - 1].1 += thirds
+        @tie = if is_tied { (place, shift) } else { none }
+      }
+      :rest => {
+        @played.push((none, 3))
+        @tie = none
+      }
+      :bar => bar.clear()
+      :key_of_g(is_g) => @is_in_g = is_g
+    }
+  }
+}
+
+test "a tune is sung as the model plays it, and can be typed back" (sections: List<Section>) {
+  var music = "C", player = Player { played: [(60, 3)] }
+  for section in sections {
+    music.add(" |: {spelled(section.body)}")
+    began_in_g = player.is_in_g
+    player.play(section.body)
+    some((first, second)) = section.endings else continue
+    music.add(" |1 {spelled(first)} :|2 {spelled(second)}\n")
+    player.play(first)
+    left_in_g = replace(edit player.is_in_g, began_in_g)
+    player.play(section.body)
+    player.is_in_g = left_in_g
+    player.play(second)
+  }
+
+  expected = player.played.map(((pitch, thirds)) => tune.Step { pitch, beats: F64(thirds) / 3.0 })
+  expect tune.parse(sung(music)) == expected
+}
+
+test "any jumble of symbols is either sung or refused" (picks: List<u8>) {
+  pieces = "CcFz^=_,'/0123<>()-|:[]\{}!\"\\%KLQVé \n".char_list()
+  var music = ""
+  for pick in picks { music.push_char(pieces[pick % pieces.size]) }
+  expect not sung(music).is_empty()
+  _ = parse("X:1\n{each("M", "L", "Q", "K")}:{music}\nK:C\nC", none) catch _ { return }
+}
