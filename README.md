@@ -92,6 +92,9 @@ that any of it can be heard is only tested.
 - No temper's vibrato is set deeper than a quarter of a semitone.
 - A made-up lullaby ends on the note that was picked as its home.
 - A tune that's accepted is short enough for a WAV, with its waking and its bedtime.
+- Following an ABC tune's repeats passes each note that was read once or twice. Joining its ties
+  keeps the pitches in order, and merges just those that are tied to the same pitch. Which notes
+  repeat, each note's pitch and length, and the code between those two steps are only tested.
 
 The compiler also checks that nothing reads the clock, an environment variable or a random number
 that didn't come from the seed.
@@ -101,6 +104,9 @@ that didn't come from the seed.
 Reading the options and the tune, typed or in ABC, saving the file or stopping partway, that a tune
 of up to six hours is accepted, how often heads stray, finding the home chord, a lullaby's bars and
 its scale, and all of turning the heads' movements into sound.
+
+ABC's keys, accidentals, ties and repeats are compared with a plain model on generated tunes, and
+every key with its mode's scale. That a tune typed back gives the same WAV is tested on examples.
 
 Every pitch, in every temper and knit, is tested to brighten on its way out of the wool. The tests
 measure the sound of some chosen tunes and seeds for these:

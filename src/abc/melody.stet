@@ -44,9 +44,25 @@ fn sounds_of(items: [Item]) -> List<Sound> {
   sounds
 }
 
+// The pitches of the sounds, apart from those that a tie from the same pitch leads to.
+spec fn struck(sounds: [Sound]) -> [Pitch?] {
+  last = sounds.last() else return []
+  earlier = sounds[..sounds.size - 1]
+  is_held = earlier.last() is some(before) and before.is_tied and before.pitch == last.pitch
+  if is_held { struck(earlier) } else { struck(earlier) + [last.pitch] }
+}
+
 fn join_ties(sounds: [Sound]) -> List<Sound> {
+  claim result.map(sound => sound.pitch) == struck(sounds)
+
   var joined = List<Sound>()
-  for sound in sounds {
+  for done, sound in sounds {
+    invariant joined.map(each => each.pitch) == struck(sounds[..done])
+    invariant joined.is_empty() == (done == 0)
+    invariant if joined.last() is some(last) {
+      last.pitch == sounds[done - 1].pitch and last.is_tied == sounds[done - 1].is_tied
+    }
+
     if edit joined.last() is some(held) and held.is_tied and held.pitch == sound.pitch {
       held.beats = held.beats.plus(sound.beats)
       held.is_tied = sound.is_tied
