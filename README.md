@@ -128,3 +128,4 @@ measure the sound of some chosen tunes and seeds for these:
 Each sample is also checked to fit in 16 bits as it's written.
 
 slow/longest.sh, with the built program's path in `PROGRAM`, has six hours sung in three minutes.
+slow/longest_abc.sh does that from ABC, and checks that the WAV is the typed tune's.
