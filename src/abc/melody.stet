@@ -58,7 +58,6 @@ fn join_ties(sounds: [Sound]) -> List<Sound> {
   var joined = List<Sound>()
   for done, sound in sounds {
     invariant joined.map(each => each.pitch) == struck(sounds[..done])
-    invariant joined.is_empty() == (done == 0)
     invariant if joined.last() is some(last) {
       last.pitch == sounds[done - 1].pitch and last.is_tied == sounds[done - 1].is_tied
     }

@@ -10,6 +10,8 @@ pub fn order(items: [Item]) -> List<Size> {
   for at, item in items {
     invariant start <= at and (first_ending else at) <= at
     invariant every other in passed { other < at }
+
+    // A repeat never goes back past `start`, and all that follows it has had just one pass.
     invariant every place in 0..start { 1 <= passed.count(other => other == place) <= 2 }
     invariant every place in start..at { passed.count(other => other == place) == 1 }
 
