@@ -1,14 +1,10 @@
 # Notes
 
 ## Open questions
-- Does a grace note's accidental last through the bar, as it would on paper? We take "left out" to
-  mean all of it, so `{^f}f` sings F. An accidental on a chord's unsung note does last.
-- Does a `K:` or `L:` in a first ending reach the second ending? We say that it does, as on paper:
-  every note has the key and unit length in force where it's written.
-- Should `K:G clef=treble` be sung? It's common in tune books, but isn't among the ticket's keys, so
-  it's refused, like anything else after the mode.
-- Should a `:|` that closes a second ending repeat it? By the ticket's rule it goes back to the
-  latest `:|`, so `|: A |1 B :|2 C :|` sings A B A C C. Some books mean only a final bar by it.
+- What should a `--length` do that's too short for the tune? It can't be sung "at least once", at
+  its own tempo, and also last exactly that long and end asleep (rules 2, 6 and 11). So it's refused
+  like a bad length, and the message gives a length that would do. Waking and bedtime aren't cut
+  short, so no clip is under 0:15, and a made-up lullaby needs about 0:32.
 
 ## Rules that must always hold
 1. Only one head is ever through the collar.
@@ -18,11 +14,13 @@
    Every head brightens on its way out, in every knit.
 5. A head that's down a sleeve isn't also on its way through the collar, so it never misses a note.
 6. It ends with all the heads inside, falling asleep, and then silence.
-7. The same tune, seed, knit and tempo always give the same WAV, and any player can open it.
-8. Typing back an ABC tune's `The tune:`, with the book line's tempo and the same seed and knit,
-   gives the very same WAV.
+7. The same tune, seed, knit, tempo and length always give the same WAV, and any player can open it.
+8. Typing back `The tune:`, with the same tempo, seed, knit and length, gives the very same WAV. An
+   ABC tune's tempo is the book line's.
 9. No note of an ABC tune is lost, added or changed, except as README.md and the rules below say.
-10. Typed tunes and seeds sound exactly as they did before the hydra could read ABC.
+10. Without `--length`, typed tunes and seeds sound exactly as they did before the hydra could read
+    ABC, and ABC tunes as they did before it had that option.
+11. A WAV that's made with `--length` lasts exactly that long, to the sample.
 
 ## Other rules
 - Heads sing the piano's range, A0 to C8. Other notes are refused, and so is a tune of only rests.
@@ -40,6 +38,10 @@
   rounded to a millisecond, which can add up to seconds in so long a tune.
 - The WAV is 16-bit stereo at 48 kHz, with 2.4 s of humming before the tune and about 12 s of
   bedtime after it.
+- With `--length`, the tune is sung the most times that fit. A number of times fits if the tune,
+  typed out that often with all its rests, would make a WAV of that length or less. So the seed can
+  matter, by a last trip down a sleeve or the pause between yawns.
+- Time that's left over is a closing rest before bedtime, and can be about as long as the tune.
 - To repeat a note, a head ducks to the collar's rim and pops out again. In a rest, nobody is out.
 - Heads in the tune's home chord hum louder than the others, give or take their breathing, and are
   the last to fall asleep.
@@ -53,11 +55,20 @@
 - The title is the first `T:`, even after the header. If it's empty, the tune is `untitled`.
 - Music before `K:` is refused. After it, a line such as `A:|` is music, and not a field.
 - A mode is `m`, or three or more letters of its name, in either case. An empty `K:` is refused.
+- A key, even `none`, may be followed by a space and one of `clef=treble`, `clef=alto`, `clef=tenor`
+  and `clef=bass`, in lower case, which changes no pitch. Anything else there is refused, such as a
+  second clef, and so is a clef with no key.
 - `M:2+3/8` counts as 5/8, and an `M:` that can't be read is ignored.
 - The tempo is from the header's first `Q:` that has more than quoted words. It's refused, even with
   `--tempo`, if it has decimals, has several lengths or rounds to 0.
 - A second voice is a `V:` with another name than the first. Music before any `V:` is voice `1`.
 - A change of key doesn't end the bar's accidentals. A tie carries an accidental, but not a key.
+- A grace note's accidental doesn't last through the bar, so `{^f}f` sings F. An accidental on a
+  chord's unsung note does last.
+- Every note has the key and unit length in force where it's written, so a `K:` or `L:` in a first
+  ending reaches the second ending.
+- A `:|` that closes a second ending goes back to the latest `:|`, so `|: A |1 B :|2 C :|` sings
+  A B A C C.
 - A tuplet or a broken rhythm counts rests and chords, and may cross a bar line. One that lacks its
   notes is refused, and so are a tuplet inside another, `(3:2:3` and a length of zero.
 - A chord's highest note is the one that sounds highest. A tie inside it counts only on that note.
