@@ -64,7 +64,8 @@ A tune runs from its `X:` to a blank line, another `X:` or the end. The hydra re
 
 It ignores everything outside the tune, other fields, a later `Q:` or `M:`, `%` comments, grace
 notes, a chord's lower notes, slurs, quoted text, decorations (`!trill!` and any of `.~HLMOPSTuv`),
-a line's closing `\`, and a tie to another pitch, a rest or nothing.
+a line's closing `\`, and a tie to another pitch, a rest or nothing. After a key, it ignores
+`clef=treble`, `clef=alto`, `clef=tenor` or `clef=bass`.
 
 Anything else in the music, a second voice, a bad `K:`, `L:` or `Q:`, or a sung note out of range is
 refused, with its text and its line. Then nothing is saved. NOTES.md has the finer points.

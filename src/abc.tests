@@ -61,6 +61,7 @@ expect refuses(each("-C", "C :|-C"), "-", "doesn't have the notes")
 
 // Fields in the music
 expect sung("F\nK:G\nL:1/8\nF [K:none][L:1/2]F") == "F4 F#4:0.5 F4:2"
+expect sung("K:G clef=bass % low\nF [K:F clef=alto ] B") == "F#4 Bb4"
 expect sung("C % D\nw: a b\nM:2/4\nQ:fast\n[Q:0][r:a b] E") == "C4 E4"
 expect sung(each("V:alto\nC [V:alto] D", "C\nV:1\nD")) == "C4 D4"
 

@@ -26,8 +26,16 @@ fn parse_mode(word: Str) -> Mode? {
   Mode.all.first_where(mode => mode.name.starts_with(word))
 }
 
-// Reads a key such as "Bb", "F#m" or "D Mixolydian".
-pub fn parse(name: Str) -> Signature? {
+// A clef only says how the notes are drawn.
+fn without_clef(value: Str) -> Str {
+  last = value.words().last() else return value
+  if last is not "clef=treble" | "clef=alto" | "clef=tenor" | "clef=bass" { return value }
+  value.trim_suffix(last).trim_end()
+}
+
+// Reads a key such as "Bb", "F#m", "D Mixolydian" or "G clef=treble".
+pub fn parse(value: Str) -> Signature? {
+  name = without_clef(value)
   if name.lower_ascii() == "none" { return 0 }
   fifths_above_c = (try circle_of_fifths.bytes.find(try name.get(0))) - 1
   (sharps, rest) = match name.get(1) {

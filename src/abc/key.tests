@@ -5,7 +5,21 @@ expect parse(each("C#", "A#m", "B#loc")) == 7 and parse(each("Cb", "Abm", "Fblyd
 
 expect parse(each("G#", "Fb", "Dbm", "C#lyd")) is none
 expect parse(each("", "H", "HP", "g", "C##", "Dmi", "Dmixture", "é", "Cé")) is none
-expect parse(each("G clef=bass", "D ^g", "none at all")) is none
+expect parse(each("D ^g", "none at all")) is none
+
+test "a clef after a key is ignored" {
+  (name, sharps) = each(("G", 1), ("Bb", -2), ("F#m", 3), ("D Mixolydian", 1), ("none", 0))
+  expect parse("{name}{each(" ", "\t", "  ")}clef={each("treble", "alto", "tenor", "bass")}")
+    == sharps
+}
+
+test "anything else after a key is refused, and so is a clef with no key" {
+  extra =
+    each("clef=", "clef=perc", "clef=treble-8", "clef=alto1", "clef=Bass", "clef = bass", "bass")
+  expect parse("G {extra}") is none
+  expect parse(each("G clef=bass clef=bass", "G clef=bass octave=1", "D ^g clef=bass")) is none
+  expect parse(each("clef=bass", "clef=bass G", "Gclef=bass", "G clef=bass minor")) is none
+}
 
 test "every key's letters make its mode's scale" {
   (mode, first_step) = each(
