@@ -75,21 +75,22 @@ spec fn due(cues: [Cue], at: Int) -> Int {
   if at <= 0 or at > cues.size { prelude_ms } else { due(cues, at - 1) + cues[at - 1].ms }
 }
 
-// The turn is for this cue's head, and lasts from when the cue is due until the next one is.
-spec fn sings(turn: Turn, cues: [Cue], at: Int) -> Bool {
+// The turn is for this cue's head, and lasts from when the cue is due until the next one is, in a
+// singing of the tune that starts `delay` after the first.
+spec fn sings(turn: Turn, cues: [Cue], at: Int, delay: Int) -> Bool {
   0 <= at < cues.size
     and cues[at].pitch == turn.head
-    and turn.start == due(cues, at)
-    and turn.end == due(cues, at + 1)
+    and turn.start == due(cues, at) + delay
+    and turn.end == due(cues, at + 1) + delay
 }
 
 fn collar_for(cues: [Cue]) -> Rota {
   claim every at in 0..cues.size {
-    cues[at].pitch is none or any turn in result.turns { sings(turn, cues, at) }
+    cues[at].pitch is none or any turn in result.turns { sings(turn, cues, at, 0) }
   }
 
   claim every turn in result.turns {
-    any at in 0..cues.size { sings(turn, cues, at) }
+    any at in 0..cues.size { sings(turn, cues, at, 0) }
   }
 
   claim every turn in result.turns { turn.end <= prelude_ms + cues.sum(cue => cue.ms) }
@@ -100,12 +101,12 @@ fn collar_for(cues: [Cue]) -> Rota {
 
     // Each note so far has its turn.
     invariant every at in 0..done {
-      cues[at].pitch is none or any turn in collar.turns { sings(turn, cues, at) }
+      cues[at].pitch is none or any turn in collar.turns { sings(turn, cues, at, 0) }
     }
 
     // Each turn so far is for one of those notes.
     invariant every turn in collar.turns {
-      any at in 0..done { sings(turn, cues, at) }
+      any at in 0..done { sings(turn, cues, at, 0) }
     }
 
     if cue.pitch is some(head) { collar.add(Turn { head, start: now, end: now + cue.ms }) }
@@ -156,7 +157,12 @@ fn yawns_for(heads: [Pitch], bedtime: Size, edit rng: Rng) -> Rota {
   yawns
 }
 
-pub fn plan(cues: [Cue], seed: Int) -> Fitting {
+// The tune is sung so many times, each straight after the last.
+pub fn plan(cues: [Cue], seed: Int, times: Size = 1) -> Fitting {
+  require times >= 1
+
+  spec period = cues.sum(cue => cue.ms)
+
   // There's one head for each different pitch.
   claim every pitch: Pitch {
     result.heads.has(pitch) == any cue in cues { cue.pitch == pitch }
@@ -164,13 +170,18 @@ pub fn plan(cues: [Cue], seed: Int) -> Fitting {
 
   claim every at in 1..result.heads.size { result.heads[at - 1] < result.heads[at] }
 
-  // Every note gets its turn at the collar, on time, and there are no other turns.
-  claim every at in 0..cues.size {
-    cues[at].pitch is none or any turn in result.collar.turns { sings(turn, cues, at) }
+  // Each time, every note gets its turn at the collar, on time, and there are no other turns.
+  claim every time in 0..times {
+    every at in 0..cues.size {
+      cues[at].pitch is none
+        or any turn in result.collar.turns { sings(turn, cues, at, time * period) }
+    }
   }
 
   claim every turn in result.collar.turns {
-    any at in 0..cues.size { sings(turn, cues, at) }
+    any time in 0..times {
+      any at in 0..cues.size { sings(turn, cues, at, time * period) }
+    }
   }
 
   // Somebody always finds a sleeve.
@@ -178,13 +189,14 @@ pub fn plan(cues: [Cue], seed: Int) -> Fitting {
   claim every trip in result.sleeves.turns { result.heads.has(trip.head) }
 
   // Waking and bedtime add little to the tune, so the longest one still fits in a WAV.
-  claim result.end() <= cues.sum(cue => cue.ms) + 17_000
+  claim result.end() <= times * period + 17_000
 
   var rng = random.new(seed)
   heads = heads_for(cues)
-  collar = collar_for(cues)
+  tune_ms = cues.sum(cue => Int(cue.ms))
+  collar = collar_for(cues).repeated(times, tune_ms)
   sleeves = sleeves_for(heads, collar, edit rng)
-  tune_end = prelude_ms + cues.sum(cue => Int(cue.ms))
+  tune_end = prelude_ms + times * tune_ms
   bedtime = max(tune_end, max(collar.end() + approach_ms, sleeves.end()))
   yawns = yawns_for(heads, bedtime, edit rng)
 

@@ -19,3 +19,17 @@ test "a lone head waits until its tune is over" (seed: Int) {
   trips = plan(timing.cues(tune.parse("C ".repeat(20)), 120), seed).sleeves.turns
   expect trips == [Turn { head: 60, start: 12_620, end: 14_620 }]
 }
+
+// Enough pitches that a tune has several heads, and few enough that they repeat.
+type Few = Int where 60 <= it <= 63
+type Ms = Int where 150 <= it <= 3000
+type Times = Int where 1 <= it <= 12
+
+test "singing a tune again is like typing it again" (
+  notes: List<(Few?, Ms)>,
+  times: Times,
+  seed: Int,
+) {
+  cues = notes.map(((pitch, ms)) => Cue { pitch: pitch.map(few => Pitch(few)), ms })
+  expect plan(cues, seed, times) == plan(cues.repeat(times), seed)
+}

@@ -11,6 +11,8 @@ pub data Turn { head: Pitch, start: Size, end: Size } where start < end
 // How far into its turn the head is: the time to the nearer end, which is negative outside it.
 pub fn Turn.depth(self, now: Size) -> Int { min(now - @start, @end - now) }
 
+pub fn Turn.delayed(self, ms: Size) -> Turn { Turn { ..self, start: @start + ms, end: @end + ms } }
+
 pub type Rota { pub readonly turns: List<Turn> }
   // Each turn is over before any later one starts.
   claim every later in 0..@turns.size {
@@ -40,6 +42,18 @@ pub fn Rota.add(edit self, turn: Turn) {
   claim @turns == old @turns + [turn]
 
   @turns.push(turn)
+}
+
+// Adds all of another rota's turns, each this much later.
+pub fn Rota.add_delayed(edit self, other: Rota, ms: Size) {
+  for turn in other.turns { @add(turn.delayed(ms)) }
+}
+
+// The same turns, so many times over, with each time starting `period` after the last one started.
+pub fn Rota.repeated(self, times: Size, period: Size) -> Rota {
+  var all = Rota.new()
+  for time in 0..times { all.add_delayed(self, time * period) }
+  all
 }
 
 // How far a head has got, measured in milliseconds of travel. It's above 0 when the head is through
