@@ -53,6 +53,13 @@ pub fn Fitting.end(self) -> Int {
   @lights_out() + dropping_off_ms + snoring_ms
 }
 
+// The same fitting, but the heads hum for this much longer before bedtime.
+pub fn Fitting.lingering(self, ms: Size) -> Fitting {
+  var yawns = Rota.new()
+  yawns.add_delayed(@yawns, ms)
+  Fitting { ..self, bedtime: @bedtime + ms, yawns }
+}
+
 // The different pitches of the tune, from low to high.
 fn heads_for(cues: [Cue]) -> List<Pitch> {
   claim every pitch: Pitch {
