@@ -4,7 +4,7 @@
 - What should a `--length` do that's too short for the tune? It can't be sung "at least once", at
   its own tempo, and also last exactly that long and end asleep (rules 2, 6 and 11). So it's refused
   like a bad length, and the message gives a length that would do. Waking and bedtime aren't cut
-  short, so no clip is under 0:15, and a made-up lullaby needs about 0:32.
+  short, so no clip is under 0:15, and a made-up lullaby needs over half a minute.
 
 ## Rules that must always hold
 1. Only one head is ever through the collar.
@@ -42,6 +42,7 @@
   typed out that often with all its rests, would make a WAV of that length or less. So the seed can
   matter, by a last trip down a sleeve or the pause between yawns.
 - Time that's left over is a closing rest before bedtime, and can be about as long as the tune.
+- Counts of a thousand or more have commas, as in `Sung 1,200 times`.
 - To repeat a note, a head ducks to the collar's rim and pops out again. In a rest, nobody is out.
 - Heads in the tune's home chord hum louder than the others, give or take their breathing, and are
   the last to fall asleep.

@@ -21,6 +21,7 @@ rest. Each lasts a beat, or as many as follow its colon. Commas and bar lines ar
 | `-s`, `--seed N` | Picks the heads' names and tempers, and makes up a lullaby if there's no tune. The default is 1. |
 | `-k`, `--knit NAME` | `lace`, `jersey` (the default), `cable` or `rib`, from airy to purring. |
 | `-t`, `--tempo N` | Beats a minute. The default is an ABC tune's own, or else 88. |
+| `--length M:SS` | Keeps singing, so that the whole WAV lasts exactly this long, up to `360:00`. |
 | `--abc FILE` | Sings the first tune of an ABC file, in place of typed notes. `-` is standard input. |
 | `--number N` | With `--abc`, sings the first tune whose `X:` is N. |
 | `-o`, `--out FILE` | Where to save the WAV, replacing what's there. The default is hydra.wav, and `-` prints it. |
@@ -28,6 +29,21 @@ rest. Each lasts a beat, or as many as follow its colon. Commas and bar lines ar
 The heads are introduced on standard error, along with the tune, in a form that you can edit and
 give back. The exit code is 2 for a mistake in the request, and 1 if the WAV couldn't be saved.
 If you stop it with Ctrl-C, the old file is kept, and the unfinished one is removed.
+
+## Singing for a chosen time
+
+    tmp/main --seed 6 --length 20:00
+    tmp/main "C D E F G:4" --tempo 120 --length 1:00
+
+The tune, whether typed, made up or from ABC, is sung as many whole times as fit between waking and
+bedtime, each straight after the last and at its usual tempo. What's left over is hummed away after
+the last note. `The tune:` shows it once, the counts of notes and sleeve visits cover the whole WAV,
+and one more line says, for the second example:
+
+    Sung 11 times, to fill 1:00.
+
+The minutes are one or more digits, and the seconds are two, under 60. Waking and bedtime take 12 to
+17 seconds. If that leaves no room to sing the tune once, the hydra refuses, and says what it needs.
 
 ## Tunes from ABC files
 

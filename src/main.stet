@@ -4,11 +4,13 @@ import io
 import sockets
 import tasks
 import ./abc { Page }
+import ./filling { Filling }
 import ./fitting
 import ./hydra
 import ./knit { Knit }
 import ./lullaby
 import ./programme
+import ./running_time { RunningTime }
 import ./timing
 import ./tune
 
@@ -20,6 +22,7 @@ data Options {
   seed: Int = 1,         // picks the heads' characters, and the tune if there's none
   knit: Knit = :jersey,  // the wool, from airiest to thickest
   tempo: timing.Tempo?,  // beats a minute, if not the ABC tune's own or 88
+  length: RunningTime?,  // keep singing, so that the WAV lasts this long
   out: cli.FileOrDash?,  // where to save the WAV, if not hydra.wav
 }
   where abc is none or notes.is_empty(), "give either --abc or typed notes, but not both",
@@ -32,6 +35,7 @@ Options is cli.Cli {
   seed as "-s --seed",
   knit as "-k --knit",
   tempo as "-t --tempo",
+  length as "--length M:SS",
   out as "-o --out"
 }
 
@@ -65,7 +69,13 @@ fn run(options: Options) {
   }
 
   tempo = options.tempo else page?.tempo else 88
-  plan = fitting.plan(timing.cues(steps, tempo), options.seed)
+  cues = timing.cues(steps, tempo)
+  Filling { plan, times } = if options.length is some(length) {
+    filling.fill(cues, options.seed, length.ms)
+  } else {
+    Filling { plan: fitting.plan(cues, options.seed), times: 1 }
+  }
+
   path = options.path()
   io.save_or_print(path, add => {
     hydra.record(plan, options.knit, options.seed, piece => {
@@ -77,6 +87,7 @@ fn run(options: Options) {
 
   if page is some(found) { io.print_error(programme.book_line(found.title, tempo)) }
   io.print_error(programme.notes(steps, tempo, plan, options.knit, options.seed))
+  if options.length is some(length) { io.print_error(programme.length_line(times, length)) }
 }
 
 // A signal cancels a save before it ends the program, so that no unfinished file is left behind.

@@ -3,6 +3,7 @@ import printf
 import ./fitting { Fitting }
 import ./heads
 import ./knit { Knit }
+import ./running_time { RunningTime }
 import ./timing { Tempo }
 import ./tune { Step }
 
@@ -10,6 +11,10 @@ pub fn book_line(title: Str, tempo: Tempo) -> Text {
   // The title is from someone else's file, so it mustn't control the terminal.
   shown = printf.replace_control_chars(title.replace("\t", " "))
   "From the book: {shown}, at {tempo} beats a minute."
+}
+
+pub fn length_line(times: Size, length: RunningTime) -> Text {
+  "Sung {times.with_noun("time", "times")}, to fill {length}."
 }
 
 pub fn notes(steps: [Step], tempo: Tempo, fitting: Fitting, knit: Knit, seed: Int) -> Text {
