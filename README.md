@@ -109,6 +109,10 @@ that any of it can be heard is only tested.
 - No temper's vibrato is set deeper than a quarter of a semitone.
 - A made-up lullaby ends on the note that was picked as its home.
 - A tune that's accepted is short enough for a WAV, with its waking and its bedtime.
+- With `--length`, the plan that's recorded lasts exactly the time that was read. The tune is sung
+  whole, with its rests, at least once, and each time starts just as the last one ends.
+- No plan with more times would fit, and a length is only too short if no number of times would.
+  There's never room left for the tune once more, allowing 17 s for waking and bedtime.
 - Following an ABC tune's repeats passes each note that was read once or twice. Joining its ties
   keeps the pitches in order, and merges just those that are tied to the same pitch. Which notes
   repeat, each note's pitch and length, and the code between those two steps are only tested.
@@ -124,6 +128,10 @@ its scale, and all of turning the heads' movements into sound.
 
 ABC's keys, accidentals, ties and repeats are compared with a plain model on generated tunes, and
 every key with its mode's scale. That a tune typed back gives the same WAV is tested on examples.
+
+That a WAV has just the samples for its `--length`, and the counts on standard error, are tested on
+examples. Its plan is compared with that of the tune typed out with a closing rest, on generated
+tunes.
 
 Every pitch, in every temper and knit, is tested to brighten on its way out of the wool. The tests
 measure the sound of some chosen tunes and seeds for these:
@@ -146,3 +154,4 @@ Each sample is also checked to fit in 16 bits as it's written.
 
 slow/longest.sh, with the built program's path in `PROGRAM`, has six hours sung in three minutes.
 slow/longest_abc.sh does that from ABC, and checks that the WAV is the typed tune's.
+slow/longest_fill.sh fills `--length 360:00` with one quick note, and checks the WAV's size.

@@ -18,11 +18,43 @@ pub TooShort is Shown {
 // Sings the tune as many whole times as fit, and hums away what's left.
 pub fn fill(cues: [Cue], seed: Int, ms: Size) -> Filling {
   require cues.any(cue => cue.pitch is not none)
+  claim if succeeds { result.plan.end() == ms and result.times >= 1 }
+
+  // It's the usual fitting for that many times, except that bedtime may be later.
+  claim if succeeds and fitting.plan(cues, seed, result.times) returns usual {
+    result.plan.heads == usual.heads
+      and result.plan.collar == usual.collar
+      and result.plan.sleeves == usual.sleeves
+      and result.plan.bedtime >= usual.bedtime
+  }
+
+  // No greater number of times would fit, and it's only refused if none would.
+  claim if succeeds {
+    every more: Size {
+      if more > result.times and fitting.plan(cues, seed, more) returns other { other.end() > ms }
+    }
+  }
+
+  claim if fails {
+    every times: Size {
+      if times >= 1 and fitting.plan(cues, seed, times) returns other { other.end() > ms }
+    }
+  }
+
+  // So nobody waits through a long hum, or is refused, when there's plainly room for the tune.
+  spec tune_ms = cues.sum(cue => cue.ms)
+  claim if succeeds { ms < (result.times + 1) * tune_ms + 17_000 } else { ms < tune_ms + 17_000 }
 
   // Strays and yawns fall differently for each number of times, so one time more can even end
   // sooner. Counting down finds the most that fit.
   most = ms / cues.sum(cue => Int(cue.ms))
   for times in reverse 1..most + 1 {
+    invariant every more in times..most + 1 {
+      if fitting.plan(cues, seed, more) returns other { other.end() > ms }
+    }
+
+    invariant ms < times * tune_ms + 17_000
+
     plan = fitting.plan(cues, seed, times)
     if plan.end() <= ms {
       return Filling { plan: plan.lingering(ms - plan.end()), times }

@@ -55,6 +55,8 @@ pub fn Fitting.end(self) -> Int {
 
 // The same fitting, but the heads hum for this much longer before bedtime.
 pub fn Fitting.lingering(self, ms: Size) -> Fitting {
+  claim result.end() == @end() + ms and result.bedtime == @bedtime + ms
+
   var yawns = Rota.new()
   yawns.add_delayed(@yawns, ms)
   Fitting { ..self, bedtime: @bedtime + ms, yawns }
@@ -194,6 +196,9 @@ pub fn plan(cues: [Cue], seed: Int, times: Size = 1) -> Fitting {
   // Somebody always finds a sleeve.
   claim result.heads.is_empty() or not result.sleeves.turns.is_empty()
   claim every trip in result.sleeves.turns { result.heads.has(trip.head) }
+
+  // Nobody goes to bed until the last time is over, with any closing rest.
+  claim result.bedtime >= prelude_ms + times * period
 
   // Waking and bedtime add little to the tune, so the longest one still fits in a WAV.
   claim result.end() <= times * period + 17_000

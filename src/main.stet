@@ -59,6 +59,10 @@ fn read_page(options: Options) -> Page? {
 }
 
 fn run(options: Options) {
+  claim before hydra.record(sung, _, _, _) {
+    if options.length is some(length) { sung.end() == length.ms }
+  }
+
   page = read_page(options)
   steps = if page is some(found) {
     found.steps

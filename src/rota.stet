@@ -11,7 +11,11 @@ pub data Turn { head: Pitch, start: Size, end: Size } where start < end
 // How far into its turn the head is: the time to the nearer end, which is negative outside it.
 pub fn Turn.depth(self, now: Size) -> Int { min(now - @start, @end - now) }
 
-pub fn Turn.delayed(self, ms: Size) -> Turn { Turn { ..self, start: @start + ms, end: @end + ms } }
+pub spec fn Turn.echoes(self, first: Turn, delay: Int) -> Bool {
+  @head == first.head and @start == first.start + delay and @end == first.end + delay
+}
+
+fn Turn.delayed(self, ms: Size) -> Turn { Turn { ..self, start: @start + ms, end: @end + ms } }
 
 pub type Rota { pub readonly turns: List<Turn> }
   // Each turn is over before any later one starts.
@@ -46,13 +50,53 @@ pub fn Rota.add(edit self, turn: Turn) {
 
 // Adds all of another rota's turns, each this much later.
 pub fn Rota.add_delayed(edit self, other: Rota, ms: Size) {
-  for turn in other.turns { @add(turn.delayed(ms)) }
+  spec had = old @turns.size
+  claim @turns.size == had + other.turns.size
+  claim every at in 0..had { @turns[at] == (old @turns)[at] }
+  claim every at in had..@turns.size { @turns[at].echoes(other.turns[at - had], ms) }
+
+  for done, turn in other.turns {
+    invariant @turns.size == had + done
+    invariant every at in 0..had { @turns[at] == (old @turns)[at] }
+    invariant every at in had..@turns.size { @turns[at].echoes(other.turns[at - had], ms) }
+
+    @add(turn.delayed(ms))
+  }
 }
 
 // The same turns, so many times over, with each time starting `period` after the last one started.
 pub fn Rota.repeated(self, times: Size, period: Size) -> Rota {
+  claim every time in 0..times {
+    every first in @turns {
+      any turn in result.turns { turn.echoes(first, time * period) }
+    }
+  }
+
+  claim every turn in result.turns {
+    any time in 0..times {
+      any first in @turns { turn.echoes(first, time * period) }
+    }
+  }
+
   var all = Rota.new()
-  for time in 0..times { all.add_delayed(self, time * period) }
+  for done in 0..times {
+    invariant every time in 0..done {
+      every first in @turns {
+        any turn in all.turns { turn.echoes(first, time * period) }
+      }
+    }
+
+    invariant every turn in all.turns {
+      any time in 0..done {
+        any first in @turns { turn.echoes(first, time * period) }
+      }
+    }
+
+    spec had = all.turns.size
+    all.add_delayed(self, done * period)
+    prove every at, first in @turns { all.turns[had + at].echoes(first, done * period) }
+  }
+
   all
 }
 
