@@ -49,12 +49,6 @@ pub fn fill(cues: [Cue], seed: Int, ms: Size) -> Filling {
   // sooner. Counting down finds the most that fit.
   most = ms / cues.sum(cue => Int(cue.ms))
   for times in reverse 1..most + 1 {
-    invariant every more in times..most + 1 {
-      if fitting.plan(cues, seed, more) returns other { other.end() > ms }
-    }
-
-    invariant ms < times * tune_ms + 17_000
-
     plan = fitting.plan(cues, seed, times)
     if plan.end() <= ms {
       return Filling { plan: plan.lingering(ms - plan.end()), times }

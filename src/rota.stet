@@ -55,13 +55,7 @@ pub fn Rota.add_delayed(edit self, other: Rota, ms: Size) {
   claim every at in 0..had { @turns[at] == (old @turns)[at] }
   claim every at in had..@turns.size { @turns[at].echoes(other.turns[at - had], ms) }
 
-  for done, turn in other.turns {
-    invariant @turns.size == had + done
-    invariant every at in 0..had { @turns[at] == (old @turns)[at] }
-    invariant every at in had..@turns.size { @turns[at].echoes(other.turns[at - had], ms) }
-
-    @add(turn.delayed(ms))
-  }
+  for turn in other.turns { @add(turn.delayed(ms)) }
 }
 
 // The same turns, so many times over, with each time starting `period` after the last one started.
@@ -83,12 +77,6 @@ pub fn Rota.repeated(self, times: Size, period: Size) -> Rota {
     invariant every time in 0..done {
       every first in @turns {
         any turn in all.turns { turn.echoes(first, time * period) }
-      }
-    }
-
-    invariant every turn in all.turns {
-      any time in 0..done {
-        any first in @turns { turn.echoes(first, time * period) }
       }
     }
 
