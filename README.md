@@ -88,34 +88,34 @@ refused, with its text and its line. Then nothing is saved. NOTES.md has the fin
 
 ## What's proved
 
-The proofs follow a tune from its beats, through the fitting's plan, to where each head is at every
-millisecond. One goes on to how loud each head's aah is set. None reaches the samples, so
-that any of it can be heard is only tested.
+The proofs are about the fitting's plan: when each note is due, and where each head is at every
+millisecond. They cover each step from beats to movements, but handing one step's answer to the next
+is mostly only tested. No proof reaches the sound itself, so what you hear is only tested too.
 
-- Only one head is ever through the collar. A head's aah is silent unless it's through, so no two
-  heads' aahs share a millisecond. The room's echo of one does ring on under the next.
+- Only one head is ever through the collar. A head's aah is set to silence unless it's through, so
+  no two heads' aahs share a millisecond. The room's echo of one does ring on under the next.
 - There's exactly one head for each different pitch.
 - Each note and rest lasts its beats, rounded to a millisecond, at one tempo for the whole tune.
   That's the tempo you asked for, or else the fastest that gives every note 150 ms.
 - No note is shorter than 150 ms, if every length is between a billionth of a beat and a billion.
-- A note's head is through the collar for just that time, in the tune's order, and no head is
+- A note's head is through the collar for just that note's time, in the tune's order, and no head is
   through at any other time.
 - No head jumps. In a millisecond, it goes at most 3% of the way up the collar, out of it or along
   a sleeve.
-- At least once, somebody strays down a sleeve. A stray is nowhere near the collar, and the sleeves
-  are visited by turns.
+- At least one trip down a sleeve is planned, and trips go left and right by turns. A stray is
+  nowhere near the collar. That it gets far enough to hoot is only tested.
 - From bedtime, no head is in the collar or a sleeve. The home chord's heads are due to drop off
   after all the others. Every head is asleep for the last 3 s, and faded out for the last 0.5 s.
 - No temper's vibrato is set deeper than a quarter of a semitone.
 - A made-up lullaby ends on the note that was picked as its home.
 - A tune that's accepted is short enough for a WAV, with its waking and its bedtime.
-- With `--length`, the plan that's recorded lasts exactly the time that was read. The tune is sung
-  whole, with its rests, at least once, and each time starts just as the last one ends.
-- No plan with more times would fit, and a length is only too short if no number of times would.
-  There's never room left for the tune once more, allowing 17 s for waking and bedtime.
-- Following an ABC tune's repeats passes each note that was read once or twice. Joining its ties
-  keeps the pitches in order, and merges just those that are tied to the same pitch. Which notes
-  repeat, each note's pitch and length, and the code between those two steps are only tested.
+- With `--length`, the plan lasts exactly that long. The tune is sung whole, with its rests, at
+  least once, and each time starts just as the last one ends.
+- It's sung as many times as fit, and a length is only called too short if no number of times fits.
+  Waking and bedtime take up at most 17 s of the length.
+- ABC's repeats lose no note, and play none more than twice. Its ties keep the pitches in order, and
+  join a note only to the next one, when that has the same pitch. Which notes repeat, the order that
+  repeats put them in, and each note's pitch and length are only tested.
 
 The compiler also checks that nothing reads the clock, an environment variable or a random number
 that didn't come from the seed.
