@@ -46,3 +46,55 @@ None of these breaks a written rule, but each could hurt or surprise a user. The
    That happened in one ear or both for 9 of 828 pairs of pitch and seed, and 36% was the most.
 7. **Joining books can hide a tune.** A byte order mark is only passed over at the file's start.
    After `cat a.abc b.abc`, where b.abc begins with one and then `X:2`, `--number 2` is refused.
+
+## 2027-01-07, a second review, at 380a2b4
+
+One more small bug was found. The code hasn't changed since the review above, and its bug is still
+open. There was no panic, no lost file and nothing slow.
+
+### What was tried
+- **ABC's rules where they meet.** 1,500 random tunes that mix repeats, endings, ties, chords,
+  tuplets, broken rhythms, changes of key and unit, marks and line breaks. Every pitch and length
+  matched a separate model. Also about 70 odd cases by hand.
+- **Sounding as before** (NOTES.md's rules 8 and 10), against builds of d1bf9df and 3e82404, from
+  before ABC and before `--length`. 300 of those tunes, each also typed back, and 50 seeds gave the
+  very same bytes. A tune of 32,000 notes could be typed back too, but only without quotes around
+  it, since it's more than Linux allows in one argument.
+- **Typed tunes and options.** About 60 odd notes, lengths, seeds and tempos, such as `C:5e-324`,
+  `C:nan`, `B#0`, the extreme seeds and an option given twice.
+- **Saving.** Closed standard streams, a full standard error, a limit on file size, a 255-byte name,
+  a name that isn't UTF-8, a private file, a pause and resume, and signals while it plans or reads.
+  SIGQUIT and SIGKILL keep the old WAV, and leave a hidden part file that the next save removes.
+- **Sound,** by measuring and not by ear. Notes from C1 to C8 against a head up to 29 semitones below
+  or above, in 768 WAVs. Also about 4,000 notes in runs, as quick as 150 ms from C3 up, while other
+  heads hum and stray. Leaving out the octave above, no head was stronger than the note in either ear.
+
+The ABC examples below follow `X:1`, `L:1/4` and `K:C`, unless they have their own `X:`.
+
+### Bug
+1. **A tie is lost when a chord doubles its highest note.** This is minor, since it takes a unison,
+   as fiddlers write, with the tie on just the later of the two notes.
+   - Input: `[AA-]A`, or `[DAA-]|[DAA]`.
+   - Right answer: `A4:2`, which is what `[A-A]A` gives. The tie is on the pitch that sounds highest,
+     so by NOTES.md it counts, and by rule 9 no note is added.
+   - What it did: it sang `A4 A4`, and exited with 0.
+
+### For the owner to decide
+None of these clearly breaks a written rule, but each gives a wrong tune with no warning.
+
+1. **A line of music can be taken for a field, and dropped.** `|: C D |` and then the line
+   `Z:| E F |]` sings just C D, and so does `y:| E F |]`. In mid-line, `Z:|` is refused. Likewise a
+   bracketed field that lacks its `]` runs on to a closing bar line: `C [M:3/4 D E F |]` sings just C.
+2. **Joining books can join two tunes.** If a.abc ends in a line such as `W:the end` with no line
+   end, `cat a.abc b.abc` hides b's `X:2`. Then b's first tune is sung as the end of a's last one.
+   Should a second `T:` and `K:`, after `|]`, get a warning?
+3. **A book's own defaults are ignored.** ABC lets `L:` and `M:` stand before the first tune, for
+   the whole book. With `L:1/4` there, `X:1`, `K:C`, `CD` is sung twice as fast as it's meant to be.
+   README.md does say that everything outside the tune is ignored.
+4. **Some transposing is ignored, and some is refused.** `K:C octave=-1` is refused, but after
+   `V:1 octave=-1` or `%%transpose 2`, `C` is sung as C4.
+5. **A broken rhythm that runs into a first ending doesn't reach the second.**
+   `|: C D> |1 E :|2 G |]` ends with `D4:1.5 G4`, so the second pass is half a beat longer than the
+   first. A tuplet does the same, though a tie does follow the order that's sung.
+6. **A tie from a chord's lower note doesn't carry its accidental.** `[^FA]-|F` sings A4 F4, where a
+   player would hold the F#.
