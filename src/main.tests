@@ -180,6 +180,18 @@ test "a mistake with --abc exits with 2, and saves nothing" with scenarios {
   })
 }
 
+test "the WAV isn't saved over the book that it's sung from" with scenarios {
+  book = "X:1\nL:1/4\nK:C\nC D|]\n"
+  out = each("book.abc", "./book.abc")
+  with_tool(() => {
+    write_file("book.abc", book)
+    ran = run_command("--abc book.abc -o {out}")
+    expect ran.exit_code == 2 and ran.stdout == "" and ran.stderr.contains("book.abc")
+    expect read_file_bytes("book.abc") == book.bytes
+    expect run_command("--abc book.abc").stderr.contains("The tune: C4 D4\n")
+  })
+}
+
 test "the tune is shown as it's sung, after repeats, ties and chords" with scenarios {
   (book, notes) = each(
     (
