@@ -5,7 +5,7 @@ import sockets
 import tasks
 import ./abc { Page }
 import ./filling { Filling }
-import ./fitting
+import ./fitting { Fitting }
 import ./hydra
 import ./knit { Knit }
 import ./lullaby
@@ -13,6 +13,11 @@ import ./programme
 import ./running_time { RunningTime }
 import ./timing
 import ./tune
+import ./wav
+
+// No file is changed except by saving the WAV, so the claim in `run` covers the whole program.
+claim never uses files except [files.read, save]
+claim never uses save except [run]
 
 // A drowsy hydra hums a tune inside its pullover.
 data Options {
@@ -44,6 +49,9 @@ fn Options.path(self) -> Path? {
   if @out is some(out) { out.path() } else { "hydra.wav" }
 }
 
+// A printed WAV can reach a file too, as by the shell's >>.
+fn destination(path: Path?) -> Path { path else "/dev/stdout" }
+
 // An ABC file that can't be read is a mistake in the request, unlike a WAV that can't be saved.
 type Unreadable { cause: io.Error }
 
@@ -58,7 +66,24 @@ fn read_page(options: Options) -> Page? {
   abc.parse(book.utf8_lossy(), options.number)
 }
 
+fn save(path: Path?, plan: Fitting, knit: Knit, seed: Int) {
+  proved require plan.end() <= wav.longest_ms
+
+  io.save_or_print(path, add => {
+    hydra.record(plan, knit, seed, piece => {
+      // Singing never waits, so it has to look out for a signal.
+      if path is some(file) and not tasks.yield_now() { fail io.error(file, :canceled) }
+      add(piece)
+    })
+  })
+}
+
 fn run(options: Options) {
+  // The WAV only goes to a file that was found not to be the book, even if it's printed.
+  claim before save(out, _, _, _) {
+    if options.abc?.path() is some(book) { io.is_same_file(book, destination(out)) returned false }
+  }
+
   claim before hydra.record(sung, _, _, _) {
     if options.length is some(length) { sung.end() == length.ms }
   }
@@ -80,15 +105,7 @@ fn run(options: Options) {
     Filling { plan: fitting.plan(cues, options.seed), times: 1 }
   }
 
-  path = options.path()
-  io.save_or_print(path, add => {
-    hydra.record(plan, options.knit, options.seed, piece => {
-      // Singing never waits, so it has to look out for a signal.
-      if path is some(file) and not tasks.yield_now() { fail io.error(file, :canceled) }
-      add(piece)
-    })
-  })
-
+  save(options.path(), plan, options.knit, options.seed)
   if page is some(found) { io.print_error(programme.book_line(found.title, tempo)) }
   io.print_error(programme.notes(steps, tempo, plan, options.knit, options.seed))
   if options.length is some(length) { io.print_error(programme.length_line(times, length)) }
