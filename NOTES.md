@@ -21,6 +21,7 @@
 10. Without `--length`, typed tunes and seeds sound exactly as they did before the hydra could read
     ABC, and ABC tunes as they did before it had that option.
 11. A WAV that's made with `--length` lasts exactly that long, to the sample.
+12. Singing from a book that's named by `--abc` never changes that book.
 
 ## Other rules
 - Heads sing the piano's range, A0 to C8. Other notes are refused, and so is a tune of only rests.
@@ -52,6 +53,8 @@
 - A made-up lullaby is eight bars on a five-note scale, and ends on its home note.
 
 ## Other rules for ABC
+- A hard link to the book counts as the book, and so does standard output if it leads there, as in
+  `-o - >> book.abc`.
 - A line of only spaces is blank, and a line of only a comment isn't. A file needn't be UTF-8.
 - The title is the first `T:`, even after the header. If it's empty, the tune is `untitled`.
 - Music before `K:` is refused. After it, a line such as `A:|` is music, and not a field.

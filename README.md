@@ -30,6 +30,9 @@ The heads are introduced on standard error, along with the tune, in a form that 
 give back. The exit code is 2 for a mistake in the request, and 1 if the WAV couldn't be saved.
 If you stop it with Ctrl-C, the old file is kept, and the unfinished one is removed.
 
+The WAV is never written over the book that `--abc` names. That's refused, whether it's by another
+spelling, a link or the default hydra.wav. A book on standard input isn't protected.
+
 ## Singing for a chosen time
 
     tmp/main --seed 6 --length 20:00
@@ -113,6 +116,9 @@ is mostly only tested. No proof reaches the sound itself, so what you hear is on
   least once, and each time starts just as the last one ends.
 - It's sung as many times as fit, and a length is only called too short if no number of times fits.
   Waking and bedtime take up at most 17 s of the length.
+- With `--abc FILE`, the WAV isn't saved or printed until the system has said that it's going to
+  another file, and nothing but that save changes a file. That the system knows a book by all its
+  names is only tested, and a link that's changed while the hydra runs isn't noticed.
 - ABC's repeats lose no note, and play none more than twice. Its ties keep the pitches in order, and
   join a note only to the next one, when that has the same pitch. Which notes repeat, the order that
   repeats put them in, and each note's pitch and length are only tested.

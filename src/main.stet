@@ -59,6 +59,22 @@ Unreadable is Shown {
   fn text(self) -> LogLine { "{@cause}" }
 }
 
+type SavesOverBook { book: cli.FileOrDash }
+
+SavesOverBook is Shown {
+  fn text(self) -> LogLine {
+    "the WAV would be written over the book, {@book}: choose another -o"
+  }
+}
+
+// Goes by the files themselves, since one file can have many names.
+fn protect_book(options: Options) {
+  book = options.abc else return
+  if book.path() is some(path) and io.is_same_file(path, destination(options.path())) {
+    fail SavesOverBook { book }
+  }
+}
+
 // The ABC tune that was asked for, if any. Old books often aren't UTF-8, but their music is ASCII.
 fn read_page(options: Options) -> Page? {
   file = try options.abc
@@ -89,6 +105,7 @@ fn run(options: Options) {
   }
 
   page = read_page(options)
+  protect_book(options)  // This comes before any advice about --length, which couldn't be taken.
   steps = if page is some(found) {
     found.steps
   } else if options.notes.is_empty() {

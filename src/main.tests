@@ -192,6 +192,16 @@ test "the WAV isn't saved over the book that it's sung from" with scenarios {
   })
 }
 
+test "a save over the book is refused before any length is advised" with scenarios {
+  with_tool(() => {
+    write_file("hydra.wav", "X:1\nK:C\nC")
+    expect run_command("--abc hydra.wav --length 0:01") == CommandResult {
+      exit_code: 2,
+      stderr: "hydra: the WAV would be written over the book, hydra.wav: choose another -o\n",
+    }
+  })
+}
+
 test "the tune is shown as it's sung, after repeats, ties and chords" with scenarios {
   (book, notes) = each(
     (
