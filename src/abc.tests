@@ -65,6 +65,13 @@ expect sung("K:G clef=bass % low\nF [K:F clef=alto ] B") == "F#4 Bb4"
 expect sung("C % D\nw: a b\nM:2/4\nQ:fast\n[Q:0][r:a b] E") == "C4 E4"
 expect sung(each("V:alto\nC [V:alto] D", "C\nV:1\nD")) == "C4 D4"
 
+// Music that looks like a field
+expect sung("|: C D |\nH:| E F |]") == "C4 D4 C4 D4 E4 F4"
+expect sung("|: C [M:C|] D |\nw:| hush now\nE\nH:| F |]\n") == "C4 D4 E4 C4 D4 E4 F4"
+expect sung("|: C D |\nZ:| E F |]") == "line 5: Z:| isn't ABC that the hydra can read"
+expect sung("|: C D |\nX:| E F |]") == "line 5: X:| isn't ABC that the hydra can read"
+expect sung("G A |\nC [M:3/4 D E F |]\n").starts_with("line 5: [M:3/4 D E F |] ")
+
 // Refusals
 expect sung("C\nD E?F| G") == "line 5: E?F| isn't ABC that the hydra can read"
 expect sung("C [K:H]").starts_with("line 4: K:H isn't a key")
