@@ -115,6 +115,47 @@ test "a repeat with more passes, or a stray second ending, is refused" {
   expect refuses(each("|: C [2 D :|", "C [1 D [2 E"), "[2", "doesn't follow a :|")
 }
 
+const scraps: List<Text> = [
+  "C",
+  "^f2",
+  "z",
+  " ",
+  "|",
+  "|]",
+  "[|",
+  "|:",
+  ":|",
+  "[1",
+  "[EG]",
+  "[K:G]",
+  "[M:C|]",
+  `"Am"`,
+]
+
+fn music_of(picks: [u8]) -> Text { picks.map(pick => scraps[pick % scraps.size]).join("") }
+
+// All that's read from the tune, with its title and its tempo, or else why it's refused.
+fn outcome(music: Str) -> Text {
+  page = parse("X:1\nK:C\n{music}", none) catch e { return "{e}" }
+  "{page.title} {page.tempo else 0} {tune.written(page.steps)}"
+}
+
+test "a letter and a repeat sign open a line as they'd go on with one" (picks: List<u8>) {
+  for letter in "ABCDEFGHIJKLMNOPQRSTUVWXYZabcdefghijklmnopqrstuvwxyz".chars {
+    for sign in [":|", "::"] {
+      line = "{letter}{sign}{music_of(picks)}"
+      mid_line = if letter is 'w' | 'W' | 's' { "" } else { line }
+      expect outcome("|: C D |\n{line}\nE") == outcome("|: C D\n| {mid_line}\nE")
+    }
+  }
+}
+
+test "a field that lacks its ] is refused, whatever music follows it" (picks: List<u8>) {
+  for field in ["M:3/4", "M:C|", "M:C ", "Q:60", "r:softly", "V:1 ", "K:G", "L:1/8", "+:"] {
+    expect sung("C [{field}{music_of(picks)}").starts_with("line 4: [{field.trim()}")
+  }
+}
+
 // A plain model of keys, accidentals, ties and repeats together. It has few pitches, so they meet.
 table Place | spelling: Str | white_key: Int | in_g: Int {
   low_f     | "F"           | 65             | 1
