@@ -57,7 +57,10 @@
   `-o - >> book.abc`.
 - A line of only spaces is blank, and a line of only a comment isn't. A file needn't be UTF-8.
 - The title is the first `T:`, even after the header. If it's empty, the tune is `untitled`.
-- Music before `K:` is refused. After it, a line such as `A:|` is music, and not a field.
+- Music before `K:` is refused. After it, a line that opens with any letter but `w`, `W` or `s`, and
+  then `:|` or `::`, is music, and is sung or refused as in mid-line. So `T:|` isn't a title, and
+  `X:|` is refused and begins no tune.
+- A bracketed field that holds a `|` or a `[` is refused, unless it's the meter `C|`.
 - A mode is `m`, or three or more letters of its name, in either case. An empty `K:` is refused.
 - A key, even `none`, may be followed by a space and one of `clef=treble`, `clef=alto`, `clef=tenor`
   and `clef=bass`, in lower case, which changes no pitch. Anything else there is refused, such as a

@@ -71,6 +71,8 @@ expect sung("|: C [M:C|] D |\nw:| hush now\nE\nH:| F |]\n") == "C4 D4 E4 C4 D4 E
 expect sung("|: C D |\nZ:| E F |]") == "line 5: Z:| isn't ABC that the hydra can read"
 expect sung("|: C D |\nX:| E F |]") == "line 5: X:| isn't ABC that the hydra can read"
 expect sung("G A |\nC [M:3/4 D E F |]\n").starts_with("line 5: [M:3/4 D E F |] ")
+expect refuses(each("C [r:C|] D", "C [M:C||] D", "C [M:c|] D"), "|]", "may lack its own ]")
+expect sung("C [M: C| ] D\n+:| more\nH: | long ago\nE") == "C4 D4 E4"
 
 // Refusals
 expect sung("C\nD E?F| G") == "line 5: E?F| isn't ABC that the hydra can read"

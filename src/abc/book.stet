@@ -1,5 +1,6 @@
 // Finds one tune among those in an ABC file.
 import scan
+import ./fields
 import ./refusal { Source }
 
 pub data MissingTune { number: Int? }
@@ -33,10 +34,13 @@ fn begins_tune(line: Str, number: Int?) -> Bool {
 pub fn find(book: Str, number: Int?) -> List<Source> {
   lines = book.lines()
   first = lines.find_where(line => begins_tune(line, number)) else fail MissingTune { number }
-  var found = List<Source>()
+  var found = List<Source>(), is_past_header = false
   for at in first..lines.size {
-    if at > first and (lines[at].is_blank() or begins_tune(lines[at], none)) { break }
-    found.push(Source { line: at + 1, text: without_comment(lines[at]) })
+    line = lines[at]
+    is_music = is_past_header and fields.is_disguised_music(line)
+    if at > first and not is_music and (line.is_blank() or begins_tune(line, none)) { break }
+    found.push(Source { line: at + 1, text: without_comment(line) })
+    if fields.ends_header(line) { is_past_header = true }
   }
 
   found

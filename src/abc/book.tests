@@ -8,6 +8,8 @@ expect found(bedtime, each(none, 3)) == "2 X:3;3 A"
 expect found(bedtime.replace("\n", each("\n", "\r\n")), 7) == "4 X: 07;5 B;6 ;7 C"
 expect found(bedtime, 9) == "12 X:9;13 E"
 expect found("\u{feff}X:\nA\n", none) == "1 X:;2 A"
+expect found("X:1\nK:C\nX:|\nX:2", none) == "1 X:1;2 K:C;3 X:|"
+expect found("X:1\nX:|\nK:C", none) == "1 X:1"
 expect found(bedtime, 1) fails MissingTune { number: some(1) }
 expect found(each("", "K:C\nCDE", "% X:1"), none) fails MissingTune { number: none }
 

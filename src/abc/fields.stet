@@ -14,6 +14,19 @@ pub fn parse(source: Source) -> Field? {
   Field { name, value: source.text[2..].trim(), source }
 }
 
+pub fn ends_header(line: Str) -> Bool { line.starts_with("K:") }
+
+// After the header, a line such as "A:|" or "H::" is music with a repeat sign, though it looks like
+// a field. Only lines of words or symbols may begin that way.
+pub fn is_disguised_music(line: Str) -> Bool {
+  line.bytes is [name, ':', '|' | ':', ..] and name.is_letter() and name is not 'w' | 'W' | 's'
+}
+
+// The field that a line after the header holds, if any.
+pub fn parse_in_music(line: Source) -> Field? {
+  if is_disguised_music(line.text) { none } else { parse(line) }
+}
+
 // What the fields so far say about the notes that follow them.
 pub data Staff { signature: Signature = 0, unit: Fraction, voice: Text? = none }
 
@@ -50,7 +63,7 @@ pub data Header { staff: Staff, tempo: Tempo?, line_count: Size }
 pub fn header(lines: [Source]) -> Header {
   require not lines.is_empty()
 
-  key_at = lines.find_where(line => line.text.starts_with("K:")) else fail lines[0].refusal(:no_key)
+  key_at = lines.find_where(line => ends_header(line.text)) else fail lines[0].refusal(:no_key)
   var fields = List<Field>()
   for line in lines[..=key_at] {
     if not line.text.is_empty() { fields.push(parse(line) else fail line.refusal(:before_key)) }
@@ -63,6 +76,8 @@ pub fn header(lines: [Source]) -> Header {
 }
 
 pub fn title(lines: [Source]) -> Text {
-  first = lines.filter_map(line => parse(line)).first_where(field => field.name == 'T')
+  key_at = lines.find_where(line => ends_header(line.text)) else lines.size
+  fields = lines[..key_at].filter_map(parse) + lines[key_at..].filter_map(parse_in_music)
+  first = fields.first_where(field => field.name == 'T')
   if first is some(field) and not field.value.is_empty() { field.value } else { "untitled" }
 }

@@ -32,3 +32,4 @@ expect header_with("V:1\nV:2") fails Refusal { problem: :second_voice, .. }
 
 expect title(lines_of(each("T: Hush % now\nT:Other\nK:C", "K:C\nT:Hush"))) == "Hush"
 expect title(lines_of(each("K:C", "T:\nK:C"))) == "untitled"
+expect title(lines_of(each("T:| Hush\nK:C", "K:C\nT:| C\nT: | Hush"))) == "| Hush"

@@ -12,6 +12,7 @@ pub table Problem | message: LogLine {
   bad_tempo       | "isn't a tempo of at least 1 beat a minute, like 100 or 3/8=60"
   second_voice    | "is a second voice, and the pullover has only one neck"
   unknown         | "isn't ABC that the hydra can read"
+  unclosed_field  | "is a field with a | or a [ in it, so it may lack its own ]"
   bad_length      | "needs a length above zero, like A2, A/ or A3/2"
   lacks_notes     | "doesn't have the notes that it needs"
   nested_tuplet   | "begins a tuplet inside another"

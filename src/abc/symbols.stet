@@ -111,7 +111,12 @@ fn read_note(edit scanner: Scanner) -> Symbol {
 
 fn read_field(edit scanner: Scanner, line: Size) -> Symbol {
   text = read_enclosed(edit scanner, ']')
-  :field(fields.parse(Source { line, text }) else fail Problem.unknown)
+  field = fields.parse(Source { line, text }) else fail Problem.unknown
+
+  // A field that lacks its ] runs on to that of a bar line, a chord or another field.
+  is_cut_time = field.name == 'M' and field.value == "C|"
+  if text.find_in(ascii_set("|[")) is not none and not is_cut_time { fail Problem.unclosed_field }
+  :field(field)
 }
 
 fn read_broken_rhythm(edit scanner: Scanner) -> Symbol {
@@ -173,13 +178,8 @@ fn read_symbol(edit scanner: Scanner, line: Size) -> Symbol {
   }
 }
 
-// A line such as "A:|" looks like a field, but is a note at the end of a repeat.
-fn is_note_and_repeat(line: Str) -> Bool {
-  line.bytes is ['A'..='G' | 'a'..='g' | 'x' | 'z', ':', '|' | ':', ..]
-}
-
 pub fn read_line(line: Source) -> List<Token> {
-  if not is_note_and_repeat(line.text) and fields.parse(line) is some(field) {
+  if fields.parse_in_music(line) is some(field) {
     return [Token { symbol: :field(field), source: line }]
   }
 
