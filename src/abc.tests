@@ -1,8 +1,11 @@
-// What's sung, or else why it's refused. The music starts on line 4, in C, with a beat to the unit.
-fn sung(music: Str) -> Text {
-  page = parse("X:1\nL:1/4\nK:C\n{music}", none) catch e { return "{e}" }
+// What's sung, or else why it's refused.
+fn sung_from(text: Str, number: Int? = none) -> Text {
+  page = parse(text, number) catch e { return "{e}" }
   tune.written(page.steps)
 }
+
+// The music starts on line 4, in C, with a beat to the unit.
+fn sung(music: Str) -> Text { sung_from("X:1\nL:1/4\nK:C\n{music}") }
 
 // Pitch and length
 expect sung("C B c b C, C,, c' c'' C' c, C,'") == "C4 B4 C5 B5 C3 C2 C6 C7 C5 C4 C4"
@@ -73,6 +76,13 @@ expect sung("|: C D |\nX:| E F |]") == "line 5: X:| isn't ABC that the hydra can
 expect sung("G A |\nC [M:3/4 D E F |]\n").starts_with("line 5: [M:3/4 D E F |] ")
 expect refuses(each("C [r:C|] D", "C [M:C||] D", "C [M:c|] D"), "|]", "may lack its own ]")
 expect sung("C [M: C| ] D\n+:| more\nH: | long ago\nE") == "C4 D4 E4"
+
+// The book's own unit length and meter
+const two_tunes = "Tunes for bedtime\nL:1/4 % for them all\n\nX:1\nL:1/2\nK:C\nEF|]\n\nL:1/1\n\nX:2\nM:2/4\nK:C\nCD2|]\n"
+
+expect sung_from("{each("", "\u{feff}")}L:1/4\nX:1\nK:C\nCD") == "C4 D4"
+expect sung_from(two_tunes, 1) == "E4:2 F4:2" and sung_from(two_tunes, 2) == "C4 D4:2"
+expect sung_from("M:2/4\n\nX:1\nK:C\nC4D2|]\n") == "C4 D4:0.5"
 
 // Refusals
 expect sung("C\nD E?F| G") == "line 5: E?F| isn't ABC that the hydra can read"
