@@ -65,7 +65,10 @@
 - A key, even `none`, may be followed by a space and one of `clef=treble`, `clef=alto`, `clef=tenor`
   and `clef=bass`, in lower case, which changes no pitch. Anything else there is refused, such as a
   second clef, and so is a clef with no key.
-- `M:2+3/8` counts as 5/8, and an `M:` that can't be read is ignored.
+- `M:2+3/8` counts as 5/8. An `M:` that can't be read counts as a long meter, and isn't replaced by
+  the book's.
+- A bad `L:` at the top of the book is refused, with its line, only if it's the last one there and
+  the tune's header has no `L:`. An `L:` after the tune's `K:` doesn't save it.
 - The tempo is from the header's first `Q:` that has more than quoted words. It's refused, even with
   `--tempo`, if it has decimals, has several lengths or rounds to 0.
 - A second voice is a `V:` with another name than the first. Music before any `V:` is voice `1`.

@@ -70,6 +70,8 @@ A tune runs from its `X:` to a blank line, another `X:` or the end. The hydra re
 - **Fields.** `K:` ends the header, and is `none` or a major, minor or modal key of up to seven
   sharps or flats. `L:` is the unit length. Without it, that's 1/16 if the header's `M:` is under
   3/4, and otherwise 1/8. `K:` and `L:` may change midway, on their own line or as in `[K:D]`.
+- **The book's defaults.** The last `L:` and the last `M:` before the book's first `X:` serve every
+  tune whose header lacks that field. So the book's `L:` outranks a tune's `M:`.
 - **Pitch.** `C` is C4, `c` is C5, and `,` and `'` change the octave. `^`, `^^`, `_`, `__` and `=`
   override the key, for that letter in that octave, until the bar ends.
 - **Length.** A beat is a quarter note. It knows `A2`, `A/`, `A//`, `A3/2`, the broken rhythms `>`,
@@ -81,7 +83,7 @@ A tune runs from its `X:` to a blank line, another `X:` or the end. The hydra re
 - **Chords.** There's only one neck, so the highest note is sung, for the length of the first.
 - **Tempo.** The header's `Q:100` or `Q:3/8=60`, rounded to whole beats a minute, halves up.
 
-It ignores everything outside the tune, other fields, a later `Q:` or `M:`, `%` comments, grace
+It ignores everything else outside the tune, other fields, a later `Q:` or `M:`, `%` comments, grace
 notes, a chord's lower notes, slurs, quoted text, decorations (`!trill!` and any of `.~HLMOPSTuv`),
 a line's closing `\`, and a tie to another pitch, a rest or nothing. After a key, it ignores
 `clef=treble`, `clef=alto`, `clef=tenor` or `clef=bass`.

@@ -1,5 +1,5 @@
 fn found(book: Str, number: Int?) -> Text {
-  find(book, number).map(source => "{source.line} {source.text}").join(";")
+  find(book, number).lines.map(source => "{source.line} {source.text}").join(";")
 }
 
 const bedtime = "L:1/2\nX:3\nA\nX: 07 % seven\nB\n% not blank\nC\n \t\nwords\nX:7\nD\nX:9\nE"

@@ -59,8 +59,9 @@ fn tempo_in(fields: [Field]) -> Tempo? {
 
 pub data Header { staff: Staff, tempo: Tempo?, line_count: Size }
 
-// Reads a tune's lines from its X: to its K:.
-pub fn header(lines: [Source]) -> Header {
+// Reads a tune's lines from its X: to its K:. The book's defaults serve for the fields that it
+// lacks.
+pub fn header(lines: [Source], defaults: [Field] = []) -> Header {
   require not lines.is_empty()
 
   key_at = lines.find_where(line => ends_header(line.text)) else fail lines[0].refusal(:no_key)
@@ -69,6 +70,7 @@ pub fn header(lines: [Source]) -> Header {
     if not line.text.is_empty() { fields.push(parse(line) else fail line.refusal(:before_key)) }
   }
 
+  fields.append(defaults.filter(field => fields.all(own => own.name != field.name)))
   meter = fields.last_where(field => field.name == 'M')?.value else ""
   var staff = Staff { unit: length.default_unit(meter) }
   for field in fields { staff.apply(field) }

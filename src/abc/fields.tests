@@ -1,7 +1,7 @@
 import ./book
 import ./refusal { Refusal }
 
-fn lines_of(fields: Str) -> List<Source> { book.find("X:1\n{fields}", none) }
+fn lines_of(fields: Str) -> List<Source> { book.find("X:1\n{fields}", none).lines }
 fn header_with(fields: Str) -> Header { header(lines_of("{fields}\nK:C")) }
 
 test "the first K: ends the header" {

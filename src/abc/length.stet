@@ -25,7 +25,7 @@ fn parse_meter(meter: Str) -> Fraction? {
   total
 }
 
-// The unit length of a tune that has no L: field.
+// The unit length of a tune that has no L: field, and gets none from its book.
 pub fn default_unit(meter: Str) -> Fraction {
   is_short = parse_meter(meter) is some(bar) and bar.is_under(Fraction(3, 4))
   Fraction(1, if is_short { 16 } else { 8 })
