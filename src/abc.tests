@@ -57,6 +57,10 @@ expect sung("^F-|=F ^F-|f ^F-|z F") == "F#4 F4 F#4 F5 F#4 r F4"
 expect sung("F-|[K:G] F =F-|F F") == "F4 F#4 F4:2 F#4"
 expect sung("__d'''-|d'''") == "C8:2"
 expect sung("[CG]-[EG] [CG-]G [C-G][CG] ^F-|[DF]") == "G4:2 G4:2 G4 G4 F#4:2"
+expect sung(each("[A-A]A", "[AA-]A")) == "A4:2"
+expect sung("[DAA-]|[DAA] [^A_B-]|B [AA-c]c|]") == "A4:2 Bb4:2 C5 C5"
+expect sung(each("[^A_B]-|B", "[_B^A]-|B", "[^A-_B-]|B", "[^A-_B-]|A")) == "Bb4:2"
+expect sung("[^A_B-]|A [^A-_B]|B [^F-A]|F [^FA]-|F") == "Bb4 A4 Bb4 B4 A4 F4 A4 F4"
 expect sung("|: F G ^F- :| A") == "F4 G4 F#4:2 G4 F#4 A4"
 expect sung("C- |: C ^F- |1 F :|2 F2") == "C4:2 F#4:2 C4 F#4:3"
 expect sung("|: C |1 D- :|2 D") == "C4 D4 C4 D4"
