@@ -81,7 +81,9 @@
   A B A C C.
 - A tuplet or a broken rhythm counts rests and chords, and may cross a bar line. One that lacks its
   notes is refused, and so are a tuplet inside another, `(3:2:3` and a length of zero.
-- A chord's highest note is the one that sounds highest. A tie inside it counts only on that note.
+- A chord's highest note is the one that sounds highest. A tie inside it counts on any note at that
+  pitch, however it's spelled, and carries that note's accidental. A tie after it is on every note,
+  so `[^A_B]-|B` holds the Bb.
 - A tie from a rest is ignored. One that opens the tune, or follows a double bar, a repeat sign or
   an ending's number, is refused.
 - Bar signs may be run together, as in `:||:` and `:|]`. Repeats don't nest: a second `|:` replaces

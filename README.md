@@ -134,8 +134,10 @@ Reading the options and the tune, typed or in ABC, saving the file or stopping p
 of up to six hours is accepted, how often heads stray, finding the home chord, a lullaby's bars and
 its scale, and all of turning the heads' movements into sound.
 
-ABC's keys, accidentals, ties and repeats are compared with a plain model on generated tunes, and
-every key with its mode's scale. That a tune typed back gives the same WAV is tested on examples.
+ABC's keys, accidentals, chords, ties and repeats are compared with a plain model on generated
+tunes, a book's defaults on generated books, and every key with its mode's scale. That music isn't
+taken for a field is tested with every letter, before generated music. That a tune typed back gives
+the same WAV is tested on examples.
 
 That a WAV has just the samples for its `--length`, and the counts on standard error, are tested on
 examples. Its plan is compared with that of the tune typed out with a closing rest, on generated

@@ -16,29 +16,33 @@ fn height(tone: Tone, signature: Signature) -> Int {
   tone.natural + (tone.accidental else key.shift(signature, tone.letter))
 }
 
-// A tie carries its accidental over a bar line.
-fn after_tie(tone: Tone, previous: Tone?) -> Tone {
-  tied = previous else return tone
-  if not tied.is_tied or tied.natural != tone.natural { return tone }
-  Tone { ..tone, accidental: tone.accidental else tied.accidental }
+// Ties carry these accidentals over a bar line, each for the natural that it changes.
+fn carried_by(tied: [Tone]) -> Map<Int, Int> {
+  Map.of_pairs(tied.filter_map(tone => (tone.natural, try tone.accidental)))
 }
 
-fn sound_of(note: Note, highest: Tone?) -> Sound {
-  pitch = highest.map(tone => {
-    Pitch.of(height(tone, note.signature)) else fail note.source.refusal(:out_of_range)
-  })
-
-  Sound { pitch, beats: note.beats, is_tied: highest?.is_tied else false, source: note.source }
+fn after_ties(tone: Tone, carried: Map<Int, Int>) -> Tone {
+  Tone { ..tone, accidental: tone.accidental else carried.get(tone.natural) }
 }
 
 fn sounds_of(items: [Item]) -> List<Sound> {
-  var sounds = List<Sound>(), previous: Tone? = none
+  var sounds = List<Sound>(), carried = Map<Int, Int>()
   for at in repeats.order(items) {
     :note(note) = items[at] else continue
-    tones = note.tones.map(tone => after_tie(tone, previous))
-    highest = tones.max_by(tone => height(tone, note.signature))
-    sounds.push(sound_of(note, highest))
-    previous = highest
+    tones = note.tones.map(tone => after_ties(tone, carried))
+    highest = tones.map(tone => height(tone, note.signature)).max()
+    pitch = highest.map(top => Pitch.of(top) else fail note.source.refusal(:out_of_range))
+
+    // A chord may have its highest pitch more than once, and in more than one spelling.
+    tied = tones.filter(tone => tone.is_tied and height(tone, note.signature) == highest)
+    sounds.push(Sound {
+      pitch,
+      beats: note.beats,
+      is_tied: not tied.is_empty(),
+      source: note.source,
+    })
+
+    carried = carried_by(tied)
   }
 
   sounds
