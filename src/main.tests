@@ -330,3 +330,20 @@ test "a length that's too short for the tune is refused, with one that would do"
     expect run_command("C -t 60 --length 0:16").stderr.contains("Sung 1 time, to fill 0:16.")
   })
 }
+
+test "a tune that no length can hold is told so, and is advised none" with scenarios {
+  beats = each(21_586, 21_590, 21_600, 21_601)
+  with_tool(() => {
+    ran = run_command("C:{beats} --tempo 60 --length {each("0:01", "360:00")}")
+    expect ran.exit_code == 2 and ran.stdout == "" and read_file_bytes("hydra.wav") is none
+    expect ran.stderr.contains("no --length can hold this tune")
+    expect not ran.stderr.bytes.any(byte => byte.is_digit())
+  })
+}
+
+test "a tune that needs just the longest length is told so" with scenarios {
+  with_tool(() => {
+    expect run_command("C:21585.48 --tempo 60 --length 359:59").stderr
+      .contains("it takes 360:00 to")
+  })
+}
