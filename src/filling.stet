@@ -7,9 +7,11 @@ pub data Filling { plan: Fitting, times: Size }
 // `needed_ms` is how long the fitting would last if the tune were sung once.
 pub type TooShort { needed_ms: Int }
 
+fn TooShort.advised_seconds(self) -> Int { @needed_ms.ceil_div(1000) }
+
 pub TooShort is Shown {
   fn text(self) -> LogLine {
-    seconds = @needed_ms.ceil_div(1000)
+    seconds = @advised_seconds()
     needed: LogLine = "{seconds / 60}:{(seconds % 60).zero_pad(2)}"
     "--length is too short: it takes {needed} to wake, sing this tune once and fall asleep"
   }
@@ -41,6 +43,12 @@ pub fn fill(cues: [Cue], seed: Int, ms: Size) -> Filling {
     }
   }
 
+  // A refusal advises the shortest length that holds the tune once, and --length must take it.
+  claim if fails TooShort(short) {
+    0 < short.advised_seconds() <= 360 * 60
+      and short.advised_seconds() == fitting.plan(cues, seed).end().ceil_div(1000)
+  }
+
   // So nobody waits through a long hum, or is refused, when there's plainly room for the tune.
   spec tune_ms = cues.sum(cue => cue.ms)
   claim if succeeds { ms < (result.times + 1) * tune_ms + 17_000 } else { ms < tune_ms + 17_000 }
@@ -56,4 +64,11 @@ pub fn fill(cues: [Cue], seed: Int, ms: Size) -> Filling {
   }
 
   fail TooShort { needed_ms: fitting.plan(cues, seed).end() }
+}
+
+pub proof fn advice_can_be_taken(cues: [Cue], seed: Int, ms: Size) {
+  require cues.any(cue => cue.pitch is not none)
+  claim if fitting.plan(cues, seed) returns _ and fill(cues, seed, ms) fails TooShort(short) {
+    fill(cues, seed, short.advised_seconds() * 1000) never fails
+  }
 }

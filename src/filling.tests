@@ -1,3 +1,4 @@
+import ./running_time { RunningTime }
 import ./tune { Pitch }
 
 fn cues_of(notes: Str) -> List<Cue> { timing.cues(tune.parse(notes), 60) }
@@ -49,6 +50,26 @@ test "it's like typing the tune out, with a closing rest" (
     expect fill(cues, seed, ms) == expected and expected.plan.end() == ms
   } else {
     expect fill(cues, seed, ms) fails TooShort { .. }
+  }
+}
+
+type Spare = Int where 0 <= it <= 25_000
+
+test "any length in a refusal's words is accepted" (spare: Spare, seed: Int, last: Few?) {
+  for held_ms in [spare + 150, 21_599_850 - spare] {
+    cues = [Cue { pitch: 60, ms: held_ms }, Cue { pitch: last.map(few => Pitch(few)), ms: 150 }]
+    said = {
+      _ = fill(cues, seed, 1000)
+      panic("nothing fits in a second")
+    } catch e {
+      "{e}"
+    }
+
+    advised = said.words().filter(word => word.bytes[0].is_digit())
+    expect advised.is_empty() == (fitting.plan(cues, seed).end() > 360 * 60_000)
+    for word in advised {
+      expect RunningTime.read(word) is some(length) and fill(cues, seed, length.ms).times >= 1
+    }
   }
 }
 
