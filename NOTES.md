@@ -22,6 +22,7 @@
     ABC, and ABC tunes as they did before it had that option.
 11. A WAV that's made with `--length` lasts exactly that long, to the sample.
 12. Singing from a book that's named by `--abc` never changes that book.
+13. Any length that a refusal advises is accepted for that same request.
 
 ## Other rules
 - Heads sing the piano's range, A0 to C8. Other notes are refused, and so is a tune of only rests.
@@ -42,6 +43,8 @@
 - With `--length`, the tune is sung the most times that fit. A number of times fits if the tune,
   typed out that often with all its rests, would make a WAV of that length or less. So the seed can
   matter, by a last trip down a sleeve or the pause between yawns.
+- Where a tune needs more than `360:00`, a refusal of its `--length` says `no --length can hold this
+  tune`, and advises none. That includes a tune of over six hours.
 - Time that's left over is a closing rest before bedtime, and can be about as long as the tune.
 - Counts of a thousand or more have commas, as in `Sung 1,200 times`.
 - To repeat a note, a head ducks to the collar's rim and pops out again. In a rest, nobody is out.

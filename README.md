@@ -46,7 +46,8 @@ and one more line says, for the second example:
     Sung 11 times, to fill 1:00.
 
 The minutes are one or more digits, and the seconds are two, under 60. Waking and bedtime take 12 to
-17 seconds. If that leaves no room to sing the tune once, the hydra refuses, and says what it needs.
+17 seconds. If that leaves no room to sing the tune once, the hydra refuses, and says what it needs,
+or that no `--length` can hold the tune.
 
 ## Tunes from ABC files
 
@@ -118,6 +119,8 @@ is mostly only tested. No proof reaches the sound itself, so what you hear is on
   least once, and each time starts just as the last one ends.
 - It's sung as many times as fit, and a length is only called too short if no number of times fits.
   Waking and bedtime take up at most 17 s of the length.
+- The length that's advised is the shortest that holds the tune once. It's at most 360:00, and isn't
+  too short in its turn. Writing it as M:SS and reading that back are only tested.
 - With `--abc FILE`, the WAV isn't saved or printed until the system has said that it's going to
   another file, and nothing but that save changes a file. That the system knows a book by all its
   names is only tested, and a link that's changed while the hydra runs isn't noticed.

@@ -1,5 +1,6 @@
 // Fills a chosen length of time with a tune.
 import ./fitting { Fitting }
+import ./running_time
 import ./timing { Cue }
 
 pub data Filling { plan: Fitting, times: Size }
@@ -14,6 +15,14 @@ pub TooShort is Shown {
     seconds = @advised_seconds()
     needed: LogLine = "{seconds / 60}:{(seconds % 60).zero_pad(2)}"
     "--length is too short: it takes {needed} to wake, sing this tune once and fall asleep"
+  }
+}
+
+pub data NoLengthFits {}
+
+pub NoLengthFits is Shown {
+  fn text(self) -> LogLine {
+    "no --length can hold this tune: it takes over six hours to wake, sing it once and fall asleep"
   }
 }
 
@@ -49,6 +58,8 @@ pub fn fill(cues: [Cue], seed: Int, ms: Size) -> Filling {
       and short.advised_seconds() == fitting.plan(cues, seed).end().ceil_div(1000)
   }
 
+  claim if fails NoLengthFits(_) { fitting.plan(cues, seed).end() > 360 * 60_000 }
+
   // So nobody waits through a long hum, or is refused, when there's plainly room for the tune.
   spec tune_ms = cues.sum(cue => cue.ms)
   claim if succeeds { ms < (result.times + 1) * tune_ms + 17_000 } else { ms < tune_ms + 17_000 }
@@ -63,7 +74,9 @@ pub fn fill(cues: [Cue], seed: Int, ms: Size) -> Filling {
     }
   }
 
-  fail TooShort { needed_ms: fitting.plan(cues, seed).end() }
+  needed_ms = fitting.plan(cues, seed).end()
+  if needed_ms > running_time.longest_ms { fail NoLengthFits {} }
+  fail TooShort { needed_ms }
 }
 
 pub proof fn advice_can_be_taken(cues: [Cue], seed: Int, ms: Size) {

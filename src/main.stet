@@ -4,7 +4,7 @@ import io
 import sockets
 import tasks
 import ./abc { Page }
-import ./filling { Filling }
+import ./filling { Filling, NoLengthFits }
 import ./fitting { Fitting }
 import ./hydra
 import ./knit { Knit }
@@ -115,7 +115,11 @@ fn run(options: Options) {
   }
 
   tempo = options.tempo else page?.tempo else 88
-  cues = timing.cues(steps, tempo)
+  cues = timing.cues(steps, tempo) catch too_long {
+    if options.length is not none { fail NoLengthFits {} }
+    fail too_long
+  }
+
   Filling { plan, times } = if options.length is some(length) {
     filling.fill(cues, options.seed, length.ms)
   } else {
