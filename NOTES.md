@@ -1,10 +1,7 @@
 # Notes
 
 ## Open questions
-- What should a `--length` do that's too short for the tune? It can't be sung "at least once", at
-  its own tempo, and also last exactly that long and end asleep (rules 2, 6 and 11). So it's refused
-  like a bad length, and the message gives a length that would do. Waking and bedtime aren't cut
-  short, so no clip is under 0:15, and a made-up lullaby needs over half a minute.
+None.
 
 ## Rules that must always hold
 1. Only one head is ever through the collar.
@@ -33,7 +30,8 @@
   a yawn.
 - The home chord is the triad that's sung longest, with a bonus for being rooted on the last note.
   It needn't include that note.
-- A note's own octave may be stronger than it, by about a quarter, as in a real voice.
+- A note's own octave may be stronger than it, by about a quarter, as in a real voice. A head a
+  twelfth above a note can be stronger than it by about a third.
 - A knit changes the hum's tone and not its level. From about C5 up, jersey, cable and rib differ
   mainly in their purr and their rustle.
 - A tune of over six hours is refused, since a WAV can't hold much more. That's with each note
@@ -43,6 +41,9 @@
 - With `--length`, the tune is sung the most times that fit. A number of times fits if the tune,
   typed out that often with all its rests, would make a WAV of that length or less. So the seed can
   matter, by a last trip down a sleeve or the pause between yawns.
+- A `--length` that's too short to sing the tune once is refused, with the shortest that would do.
+  Waking and bedtime aren't cut short, so no clip is under 0:15, and a made-up lullaby needs over
+  half a minute.
 - Where a tune needs more than `360:00`, a refusal of its `--length` says `no --length can hold this
   tune`, and advises none. That includes a tune of over six hours.
 - Time that's left over is a closing rest before bedtime, and can be about as long as the tune.
@@ -51,7 +52,8 @@
 - Heads in the tune's home chord hum louder than the others, give or take their breathing, and are
   the last to fall asleep.
 - One head strays at a time, and the sleeves are visited by turns. If nobody has strayed by the end
-  of the last note, one goes just after it. Nobody else sets off in a closing rest.
+  of the last note, one goes just after it. Nobody else sets off in a closing rest. So a tune whose
+  heads are never idle for long gets only one sleeve visit, however long it's sung.
 - A head's name and voice depend only on the seed and its pitch, so it's the same in every tune.
 - A made-up lullaby is eight bars on a five-note scale, and ends on its home note.
 

@@ -92,6 +92,15 @@ a line's closing `\`, and a tie to another pitch, a rest or nothing. After a key
 Anything else in the music, a second voice, a bad `K:`, `L:` or `Q:`, or a sung note out of range is
 refused, with its text and its line. Then nothing is saved. NOTES.md has the finer points.
 
+These limits can change a tune without a warning:
+
+- Whatever stands between two quotes, or in a decoration, is ignored, even notes.
+- Transposing by `V:` or `%%` is ignored.
+- Accidentals, broken rhythms and tuplets follow the written order into an ending, and not the order
+  that's sung.
+- A tie on a chord's lower note carries nothing.
+- Joined books need a blank line between them, and no byte order mark.
+
 ## What's proved
 
 The proofs are about the fitting's plan: when each note is due, and where each head is at every
@@ -151,7 +160,7 @@ measure the sound of some chosen tunes and seeds for these:
 
 - All the heads hum, the home chord's loudest. Each note is stronger than the other heads' pitches
   while it's sung, except that its own second harmonic, an octave up, can be about a quarter
-  stronger.
+  stronger. In other tunes, a head a twelfth up can be about a third stronger.
 - A head's aah is in its samples for exactly its turns. Notes start on time, a repeated note is
   heard as two, and a rest is a lull.
 - A head keeps its vowel. It stays within a quarter of a semitone of its pitch in the collar, and

@@ -1,5 +1,8 @@
 # Reviews
 
+Nothing below is still open. Both bugs are fixed, and the owner has settled every question.
+README.md and NOTES.md say what holds today.
+
 ## 2027-01-07, at 3af4545
 
 One small bug was found. There was no panic, no WAV of the wrong length and nothing slow.

@@ -88,6 +88,13 @@ expect sung_from("{each("", "\u{feff}")}L:1/4\nX:1\nK:C\nCD") == "C4 D4"
 expect sung_from(two_tunes, 1) == "E4:2 F4:2" and sung_from(two_tunes, 2) == "C4 D4:2"
 expect sung_from("M:2/4\n\nX:1\nK:C\nC4D2|]\n") == "C4 D4:0.5"
 
+// The limits that README.md gives
+expect sung(`C "Am D | E "G F|`) == "C4 G4 F4" and sung("AB!cd!ef") == "A4 B4 E5 F5"
+expect sung(each("V:1 octave=-1\nC", "%%transpose 2\nC")) == "C4"
+expect sung("|: ^F [1 F :| [2 F |]") == "F#4 F#4 F#4 F4"
+expect sung("|: C D> |1 E :|2 G |]") == "C4 D4:1.5 E4:0.5 C4 D4:1.5 G4"
+expect sung("|: (2C |1 E :|2 G |]") == "C4:1.5 E4:1.5 C4:1.5 G4"
+
 // Refusals
 expect sung("C\nD E?F| G") == "line 5: E?F| isn't ABC that the hydra can read"
 expect sung("C [K:H]").starts_with("line 4: K:H isn't a key")
