@@ -59,20 +59,19 @@ Unreadable is Shown {
   fn text(self) -> LogLine { "{@cause}" }
 }
 
-type SavesOverBook { book: cli.FileOrDash }
+type SavesOverBook { book: Path, out: Path }
 
 SavesOverBook is Shown {
   fn text(self) -> LogLine {
-    "the WAV would be written over the book, {@book}: choose another -o"
+    "writing the WAV to {@out} would overwrite the book, {@book}"
   }
 }
 
 // Goes by the files themselves, since one file can have many names.
 fn protect_book(options: Options) {
-  book = options.abc else return
-  if book.path() is some(path) and io.is_same_file(path, destination(options.path())) {
-    fail SavesOverBook { book }
-  }
+  book = options.abc?.path() else return
+  out = destination(options.path())
+  if io.is_same_file(book, out) { fail SavesOverBook { book, out } }
 }
 
 // The ABC tune that was asked for, if any. Old books often aren't UTF-8, but their music is ASCII.

@@ -197,7 +197,7 @@ test "a save over the book is refused before any length is advised" with scenari
     write_file("hydra.wav", "X:1\nK:C\nC")
     expect run_command("--abc hydra.wav --length 0:01") == CommandResult {
       exit_code: 2,
-      stderr: "hydra: the WAV would be written over the book, hydra.wav: choose another -o\n",
+      stderr: "hydra: writing the WAV to hydra.wav would overwrite the book, hydra.wav\n",
     }
   })
 }

@@ -23,6 +23,7 @@ def expect_refusal(folder, book, *options, **streams):
     ran = sing(folder, "--abc", book, *options, **streams)
     assert files_in(folder) == before, f"--abc {book} with {options} changed a file"
     assert ran.returncode == 2 and not ran.stdout and book in ran.stderr.decode(), ran
+    assert options[-1:] == ("-",) or ["hydra.wav", *options][-1] in ran.stderr.decode(), ran
 
 
 for real in ["book.abc", "hydra.wav"]:
