@@ -59,7 +59,8 @@ None.
 
 ## Other rules for ABC
 - A hard link to the book counts as the book, and so does standard output if it leads there, as in
-  `-o - >> book.abc`.
+  `-o - >> book.abc`. The hydra can't stop the shell's `> book.abc` from emptying the book first, or
+  `2>> book.abc` from adding messages to it.
 - A line of only spaces is blank, and a line of only a comment isn't. A file needn't be UTF-8.
 - The title is the first `T:`, even after the header. If it's empty, the tune is `untitled`.
 - Music before `K:` is refused. After it, a line that opens with any letter but `w`, `W` or `s`, and

@@ -103,7 +103,7 @@ These limits can change a tune without a warning:
 
 ## What's proved
 
-The proofs are about the fitting's plan: when each note is due, and where each head is at every
+Most proofs are about the fitting's plan: when each note is due, and where each head is at every
 millisecond. They cover each step from beats to movements, but handing one step's answer to the next
 is mostly only tested. No proof reaches the sound itself, so what you hear is only tested too.
 
@@ -131,8 +131,9 @@ is mostly only tested. No proof reaches the sound itself, so what you hear is on
 - The length that's advised is the shortest that holds the tune once. It's at most 360:00, and isn't
   too short in its turn. Writing it as M:SS and reading that back are only tested.
 - With `--abc FILE`, the WAV isn't saved or printed until the system has said that it's going to
-  another file, and nothing but that save changes a file. That the system knows a book by all its
-  names is only tested, and a link that's changed while the hydra runs isn't noticed.
+  another file, and nothing but that save changes a file. That the save touches just that file, and
+  that the system knows a book by all its names, are only tested. A link that's changed while the
+  hydra runs isn't noticed.
 - ABC's repeats lose no note, and play none more than twice. Its ties keep the pitches in order, and
   join a note only to the next one, when that has the same pitch. Which notes repeat, the order that
   repeats put them in, and each note's pitch and length are only tested.
