@@ -1,0 +1,50 @@
+// Typed and made-up tunes, and what's said about them.
+import server/scenarios { CommandResult, read_file_bytes, run_command }
+import ../main { with_tool }
+
+test "a tune may be one argument or several" with scenarios {
+  with_tool(() => {
+    expect run_command("c e g:2").stderr.contains("C4 E4 G4:2")
+    expect run_command("'c e g:2'") == run_command("c e g:2")
+  })
+}
+
+test "a mistake in the tune is named" with scenarios {
+  with_tool(() => {
+    expect run_command("C C9") == CommandResult {
+      exit_code: 2,
+      stderr: "hydra: no head can reach C9: they sing from A0 to C8\n",
+    }
+  })
+}
+
+test "the heads are introduced, from low to high" with scenarios {
+  with_tool(() => {
+    lines = run_command("G C G").stderr.lines().map(line => Text(line))
+    expect lines[0].ends_with("one neck, 2 heads.")
+    expect lines[1].starts_with("  C4  Mitten, who is ") and lines[1].contains("has 1 note")
+    expect lines[2].starts_with("  G4  Little Fennel, who is ") and lines[2].contains("has 2 notes")
+  })
+}
+
+test "a slowed tune says so, and an impossible tempo or length is refused" with scenarios {
+  with_tool(() => {
+    expect run_command("C:1/4 --tempo 200").stderr.contains("takes it at 100 beats a minute")
+    expect run_command("C:1/10000").stderr.contains("takes it at 0.04 beats a minute")
+    expect not run_command("C:1/4 --tempo 100").stderr.contains("hurried")
+    expect run_command("C --tempo 0").exit_code == 2
+    expect run_command("C:1e9") == CommandResult {
+      exit_code: 2,
+      stderr: "hydra: that would take over six hours to sing, and wouldn't fit in a WAV\n",
+    }
+  })
+}
+
+test "a seed makes up a tune, which can be given back to get the same WAV" with scenarios {
+  with_tool(() => {
+    said = run_command("--seed 7 -o made.wav").stderr
+    notes = said.cut_text("The tune: ").1 else ""
+    expect run_command("--seed 7 -o given.wav '{notes}'") == CommandResult { stderr: said }
+    expect read_file_bytes("made.wav") == read_file_bytes("given.wav")
+  })
+}
