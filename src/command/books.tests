@@ -1,6 +1,6 @@
 // Singing from a book, with --abc and --number.
 import server/scenarios { CommandResult, read_file_bytes, run_command, write_file }
-import ../main { said_of, with_tool }
+import ../main { refusal_of, said_of, with_tool }
 
 test "an ABC tune is sung from a file or from standard input" with scenarios {
   book = "X:1\nT:Sharps\nM:4/4\nL:1/4\nK:D\nF =F F f | F _B, B, c' | z/ A3/2 d2 |]\n"
@@ -46,9 +46,7 @@ test "a mistake with --abc exits with 2, and saves nothing" with scenarios {
   )
   with_tool(() => {
     write_file("book.abc", "X:1\nK:C\nCD E?F|\nX:2\nX:3\nK:C\nC99999\nX:4\nQ:fast\nK:C\nC")
-    ran = run_command(command)
-    expect ran.exit_code == 2 and ran.stdout == "" and ran.stderr.contains(reason)
-    expect read_file_bytes("hydra.wav") is none
+    expect refusal_of(command).contains(reason)
   })
 }
 
@@ -100,10 +98,7 @@ test "--number picks a tune, whatever is wrong with the others" with scenarios {
   with_tool(() => {
     said = said_of(bedtime_book, "--number 7 {option}")
     expect said.has("From the book: The Woolly Jig, at {tempo} beats a minute.")
-    expect run_command("--abc book.abc") == CommandResult {
-      exit_code: 2,
-      stderr: "hydra: line 6: E?F| isn't ABC that the hydra can read\n",
-    }
+    expect refusal_of("--abc book.abc") == "hydra: line 6: E?F| isn't ABC that the hydra can read\n"
   })
 }
 
@@ -112,7 +107,6 @@ test "slowing and the six-hour limit apply after repeats and ties" with scenario
     said = said_of("X:1\nL:1/8\nQ:1/4=240\nK:C\nC//-C2 \{d}E G2|]\n")
     expect said.has("From the book: untitled, at 240 beats a minute.")
     expect said.has("The hydra won't be hurried, and takes it at 200 beats a minute.")
-    ran = run_command("--abc -", input: "X:1\nL:1/4\nQ:1\nK:C\nC181:|")
-    expect ran.exit_code == 2 and ran.stderr.contains("over six hours")
+    expect refusal_of("--abc -", input: "X:1\nL:1/4\nQ:1\nK:C\nC181:|").contains("over six hours")
   })
 }

@@ -1,6 +1,6 @@
 // Singing for a chosen time, with --length.
 import server/scenarios { CommandResult, read_file_bytes, run_command }
-import ../main { said_of, with_tool }
+import ../main { refusal_of, said_of, with_tool }
 
 test "--length sings the tune as often as fits, in a WAV of just that length" with scenarios {
   set_time_limit(120s)
@@ -48,20 +48,14 @@ test "time that's left over sounds just like a closing rest" with scenarios {
 test "a bad --length is named, exits with 2, and saves nothing" with scenarios {
   length = each("1:75", "360:01", "0:00", "20", "-1:00", "''", "", "0:01")
   with_tool(() => {
-    ran = run_command("--length {length}")
-    expect ran.exit_code == 2 and ran.stdout == "" and ran.stderr.lines()[0].contains("--length")
-    expect read_file_bytes("hydra.wav") is none
+    expect refusal_of("--length {length}").lines()[0].contains("--length")
   })
 }
 
 test "a length that's too short for the tune is refused, with one that would do" with scenarios {
   with_tool(() => {
-    expect run_command("C -t 60 --length 0:15") == CommandResult {
-      exit_code: 2,
-      stderr: "hydra: --length is too short: it takes 0:16 to wake, sing this tune once and fall asleep\n",
-    }
-
-    expect read_file_bytes("hydra.wav") is none
+    expect refusal_of("C -t 60 --length 0:15")
+      == "hydra: --length is too short: it takes 0:16 to wake, sing this tune once and fall asleep\n"
     expect run_command("C -t 60 --length 0:16").stderr.contains("Sung 1 time, to fill 0:16.")
   })
 }
@@ -69,16 +63,14 @@ test "a length that's too short for the tune is refused, with one that would do"
 test "a tune that no length can hold is told so, and is advised none" with scenarios {
   beats = each(21_586, 21_590, 21_600, 21_601)
   with_tool(() => {
-    ran = run_command("C:{beats} --tempo 60 --length {each("0:01", "360:00")}")
-    expect ran.exit_code == 2 and ran.stdout == "" and read_file_bytes("hydra.wav") is none
-    expect ran.stderr.contains("no --length can hold this tune")
-    expect not ran.stderr.bytes.any(byte => byte.is_digit())
+    said = refusal_of("C:{beats} --tempo 60 --length {each("0:01", "360:00")}")
+    expect said.contains("no --length can hold this tune")
+    expect not said.bytes.any(byte => byte.is_digit())
   })
 }
 
 test "a tune that needs just the longest length is told so" with scenarios {
   with_tool(() => {
-    expect run_command("C:21585.48 --tempo 60 --length 359:59").stderr
-      .contains("it takes 360:00 to")
+    expect refusal_of("C:21585.48 --tempo 60 --length 359:59").contains("it takes 360:00 to")
   })
 }

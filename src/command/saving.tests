@@ -1,6 +1,6 @@
 // Where the WAV goes, and where it mustn't. The scripts in test/ try links and signals.
-import server/scenarios { CommandResult, read_file_bytes, run_command, write_file }
-import ../main { with_tool }
+import server/scenarios { read_file_bytes, run_command, write_file }
+import ../main { refusal_of, with_tool }
 
 test "the WAV is saved as hydra.wav, or where -o says" with scenarios {
   with_tool(() => {
@@ -17,8 +17,7 @@ test "the WAV isn't saved over the book that it's sung from" with scenarios {
   out = each("book.abc", "./book.abc")
   with_tool(() => {
     write_file("book.abc", book)
-    ran = run_command("--abc book.abc -o {out}")
-    expect ran.exit_code == 2 and ran.stdout == "" and ran.stderr.contains("book.abc")
+    expect refusal_of("--abc book.abc -o {out}").contains("book.abc")
     expect read_file_bytes("book.abc") == book.bytes
     expect run_command("--abc book.abc").stderr.contains("The tune: C4 D4\n")
   })
@@ -27,9 +26,7 @@ test "the WAV isn't saved over the book that it's sung from" with scenarios {
 test "a save over the book is refused before any length is advised" with scenarios {
   with_tool(() => {
     write_file("hydra.wav", "X:1\nK:C\nC")
-    expect run_command("--abc hydra.wav --length 0:01") == CommandResult {
-      exit_code: 2,
-      stderr: "hydra: writing the WAV to hydra.wav would overwrite the book, hydra.wav\n",
-    }
+    expect refusal_of("--abc hydra.wav --length 0:01")
+      == "hydra: writing the WAV to hydra.wav would overwrite the book, hydra.wav\n"
   })
 }

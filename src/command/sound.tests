@@ -2,14 +2,14 @@
 import server/scenarios { read_file_bytes, run_command }
 import ../knit { Knit }
 import ../listening { amplitude, loudness }
-import ../main { with_tool }
+import ../main { refusal_of, with_tool }
 
 test "the knit can be chosen, from those that there are" with scenarios {
   with_tool(() => {
     expect run_command("C --knit rib -o rib.wav").stderr.contains("thick winter rib")
     expect run_command("C --knit lace -o lace.wav").stderr.contains("airy lace")
     expect read_file_bytes("rib.wav") != read_file_bytes("lace.wav")
-    expect run_command("C --knit chainmail").exit_code == 2
+    expect refusal_of("C --knit chainmail").contains("--knit")
   })
 }
 

@@ -1,6 +1,6 @@
 // Typed and made-up tunes, and what's said about them.
 import server/scenarios { CommandResult, read_file_bytes, run_command }
-import ../main { with_tool }
+import ../main { refusal_of, with_tool }
 
 test "a tune may be one argument or several" with scenarios {
   with_tool(() => {
@@ -11,10 +11,7 @@ test "a tune may be one argument or several" with scenarios {
 
 test "a mistake in the tune is named" with scenarios {
   with_tool(() => {
-    expect run_command("C C9") == CommandResult {
-      exit_code: 2,
-      stderr: "hydra: no head can reach C9: they sing from A0 to C8\n",
-    }
+    expect refusal_of("C C9") == "hydra: no head can reach C9: they sing from A0 to C8\n"
   })
 }
 
@@ -32,11 +29,9 @@ test "a slowed tune says so, and an impossible tempo or length is refused" with 
     expect run_command("C:1/4 --tempo 200").stderr.contains("takes it at 100 beats a minute")
     expect run_command("C:1/10000").stderr.contains("takes it at 0.04 beats a minute")
     expect not run_command("C:1/4 --tempo 100").stderr.contains("hurried")
-    expect run_command("C --tempo 0").exit_code == 2
-    expect run_command("C:1e9") == CommandResult {
-      exit_code: 2,
-      stderr: "hydra: that would take over six hours to sing, and wouldn't fit in a WAV\n",
-    }
+    expect refusal_of("C --tempo 0").contains("must be at least 1")
+    expect refusal_of("C:1e9")
+      == "hydra: that would take over six hours to sing, and wouldn't fit in a WAV\n"
   })
 }
 
