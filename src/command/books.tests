@@ -25,6 +25,15 @@ test "an ABC tune can be typed back to get the same WAV, even if it's slowed" wi
   })
 }
 
+test "the book's line comes first, and its title may follow some music" with scenarios {
+  with_tool(() => {
+    expect said_of("X:1\nL:1/4\nK:C\nC\nT:| D\nT: Hush % now\n", "--knit lace")[..2] == [
+      "From the book: Hush, at 88 beats a minute.",
+      "One pullover in airy lace, one neck, 2 heads.",
+    ]
+  })
+}
+
 test "a book needn't be UTF-8, and its title can't control the terminal" with scenarios {
   with_tool(() => {
     said = said_of(concat([[u8(0xff)], "\nX:1\nT:Sí\tBeag\u{1b}[8m\nK:C\nC %", [u8(0xe9)]]))
@@ -47,6 +56,13 @@ test "a mistake with --abc exits with 2, and saves nothing" with scenarios {
   with_tool(() => {
     write_file("book.abc", "X:1\nK:C\nCD E?F|\nX:2\nX:3\nK:C\nC99999\nX:4\nQ:fast\nK:C\nC")
     expect refusal_of(command).contains(reason)
+  })
+}
+
+test "a book's bad L: is refused, though the tune has its own after its K:" with scenarios {
+  with_tool(() => {
+    write_file("book.abc", "L:1/4\nL:long\n\nX:1\nK:C\nL:1/4\nC D|]\n")
+    expect refusal_of("--abc book.abc").contains("line 2: L:long isn't a unit length")
   })
 }
 

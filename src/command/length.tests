@@ -33,6 +33,17 @@ test "with --length, the tune is shown once, untied, and can be typed back" with
   })
 }
 
+test "the times sung come last, after the tempo that a tune is slowed to" with scenarios {
+  set_time_limit(120s)
+  with_tool(() => {
+    expect said_of("X:1\nL:1/4\nQ:240\nK:C\nC/ z59/2|]\n", "--length 0:40").last_items(3) == [
+      "The tune: C4:0.5 r:29.5",
+      "The hydra won't be hurried, and takes it at 200 beats a minute.",
+      "Sung 3 times, to fill 0:40.",
+    ]
+  })
+}
+
 test "time that's left over sounds just like a closing rest" with scenarios {
   set_time_limit(120s)
   with_tool(() => {
@@ -57,13 +68,15 @@ test "a length that's too short for the tune is refused, with one that would do"
     expect refusal_of("C -t 60 --length 0:15")
       == "hydra: --length is too short: it takes 0:16 to wake, sing this tune once and fall asleep\n"
     expect run_command("C -t 60 --length 0:16").stderr.contains("Sung 1 time, to fill 0:16.")
+    expect refusal_of("'C r:52' --tempo 60 --length 1:05")
+      .contains("--length is too short: it takes 1:06 to")
   })
 }
 
 test "a tune that no length can hold is told so, and is advised none" with scenarios {
   beats = each(21_586, 21_590, 21_600, 21_601)
   with_tool(() => {
-    said = refusal_of("C:{beats} --tempo 60 --length {each("0:01", "360:00")}")
+    said = refusal_of("C:{beats} --tempo 60 --length {each("0:01", "1:00", "360:00")}")
     expect said.contains("no --length can hold this tune")
     expect not said.bytes.any(byte => byte.is_digit())
   })

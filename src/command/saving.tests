@@ -8,7 +8,13 @@ test "the WAV is saved as hydra.wav, or where -o says" with scenarios {
     bytes = read_file_bytes("hydra.wav") else []
     expect bytes.starts_with("RIFF") and bytes.le32(4) == u32(bytes.size - 8)
     expect read_file_bytes("again.wav") == bytes
-    expect run_command("C -o nowhere/c.wav").exit_code == 1
+  })
+}
+
+test "a WAV that can't be saved is named, and exits with 1" with scenarios {
+  with_tool(() => {
+    ran = run_command("{each("C", "'C E G'")} -o nowhere/c.wav")
+    expect ran.exit_code == 1 and ran.stdout == "" and ran.stderr.contains("nowhere/c.wav")
   })
 }
 

@@ -30,8 +30,19 @@ test "a slowed tune says so, and an impossible tempo or length is refused" with 
     expect run_command("C:1/10000").stderr.contains("takes it at 0.04 beats a minute")
     expect not run_command("C:1/4 --tempo 100").stderr.contains("hurried")
     expect refusal_of("C --tempo 0").contains("must be at least 1")
-    expect refusal_of("C:1e9")
+    expect refusal_of(each("C:1e9", "C:21601 --tempo 60"))
       == "hydra: that would take over six hours to sing, and wouldn't fit in a WAV\n"
+  })
+}
+
+test "the tune is shown in one spelling, before the tempo that it's slowed to" with scenarios {
+  with_tool(() => {
+    ran = run_command("'c#,Db | r:1/2' bb3:1/4 --tempo 200 --knit rib")
+    expect ran.exit_code == 0 and ran.stdout == ""
+    expect ran.stderr.lines().last_items(2) == [
+      "The tune: C#4 C#4 r:0.5 Bb3:0.25",
+      "The hydra won't be hurried, and takes it at 100 beats a minute.",
+    ]
   })
 }
 
