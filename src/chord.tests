@@ -1,9 +1,6 @@
-import ./fitting
-import ./timing
+import ./samples { plan_of }
 
-fn home_of(notes: Str) -> Chord {
-  home(fitting.plan(timing.cues(tune.parse(notes), 120), 1).collar.turns)
-}
+fn home_of(notes: Str) -> Chord { home(plan_of(notes).collar.turns) }
 
 expect home_of("C C G G A A G:2 F F E E D D C:2") == Chord { root: 0, third: 4 }
 expect home_of("A3 B3 C D E:2 C A3:2") == Chord { root: 9, third: 3 }

@@ -1,18 +1,17 @@
 import ./running_time { RunningTime }
+import ./samples { Few, Ms, cues_of, drawn_cues }
 import ./tune { Pitch }
-
-fn cues_of(notes: Str) -> List<Cue> { timing.cues(tune.parse(notes), 60) }
 
 test "a time fits to the millisecond, with its closing rest" {
   // It hums for 2.4 s, and a lone head takes 9.9 s to yawn and fall asleep.
-  cues = cues_of("C r:9")
+  cues = cues_of("C r:9", 60)
   expect fill(cues, 1, 22_299) fails TooShort { needed_ms: 22_300 }
   expect [22_300, 32_299, 32_300].map(ms => Int(fill(cues, 1, ms).times)) == [1, 1, 2]
 }
 
 test "a lone head needs time for its sleeve after the last note" {
-  expect fill(cues_of("C"), 1, 15_519) fails TooShort { needed_ms: 15_520 }
-  expect [24_519, 24_520].map(ms => Int(fill(cues_of("C"), 1, ms).times)) == [9, 10]
+  expect fill(cues_of("C", 60), 1, 15_519) fails TooShort { needed_ms: 15_520 }
+  expect [24_519, 24_520].map(ms => Int(fill(cues_of("C", 60), 1, ms).times)) == [9, 10]
 }
 
 expect "{TooShort { needed_ms: each(64_001, 65_000) }}".contains("it takes 1:05 to")
@@ -34,8 +33,6 @@ fn typed_out(cues: [Cue], seed: Int, ms: Size) -> Filling? {
   best
 }
 
-type Few = Int where 60 <= it <= 63
-type Ms = Int where 150 <= it <= 3000
 type Seconds = Int where 1 <= it <= 90
 
 test "it's like typing the tune out, with a closing rest" (
@@ -43,7 +40,7 @@ test "it's like typing the tune out, with a closing rest" (
   seed: Int,
   seconds: Seconds,
 ) {
-  cues = notes.map(((pitch, ms)) => Cue { pitch: pitch.map(few => Pitch(few)), ms })
+  cues = drawn_cues(notes)
   if cues.all(cue => cue.pitch is none) { return }  // A tune of only rests is refused as it's read.
   ms = seconds * 1000
   if typed_out(cues, seed, ms) is some(expected) {
@@ -75,7 +72,7 @@ test "any length in a refusal's words is accepted" (spare: Spare, seed: Int, las
 
 // This is rare, and was found in a search of 200 seeds.
 test "the most times are found, even where one time fewer doesn't fit" {
-  cues = cues_of("C:0.15 D:0.33")
+  cues = cues_of("C:0.15 D:0.33", 60)
   expect fitting.plan(cues, 196, 9).end() > 20_509
   expect fill(cues, 196, 20_509).times == 10
 }

@@ -1,7 +1,7 @@
-import ./tune
+import ./samples { Few, Ms, drawn_cues, plan_of }
 
 test "each note is a turn for the head with its pitch" {
-  fitting = plan(timing.cues(tune.parse("G C:2 r G"), 120), 1)
+  fitting = plan_of("G C:2 r G")
   expect fitting.heads == [60, 67]
   expect fitting.collar.turns == [
     Turn { head: 67, start: 2400, end: 2900 },
@@ -11,18 +11,15 @@ test "each note is a turn for the head with its pitch" {
 }
 
 test "heads stray now and then during a long tune" (seed: Int) {
-  trips = plan(timing.cues(tune.parse("C D E G A G E D ".repeat(15)), 120), seed).sleeves.turns
+  trips = plan_of("C D E G A G E D ".repeat(15), seed: seed).sleeves.turns
   expect 6 <= trips.size <= 14
 }
 
 test "a lone head waits until its tune is over" (seed: Int) {
-  trips = plan(timing.cues(tune.parse("C ".repeat(20)), 120), seed).sleeves.turns
+  trips = plan_of("C ".repeat(20), seed: seed).sleeves.turns
   expect trips == [Turn { head: 60, start: 12_620, end: 14_620 }]
 }
 
-// Enough pitches that a tune has several heads, and few enough that they repeat.
-type Few = Int where 60 <= it <= 63
-type Ms = Int where 150 <= it <= 3000
 type Times = Int where 1 <= it <= 12
 
 test "singing a tune again is like typing it again" (
@@ -30,6 +27,6 @@ test "singing a tune again is like typing it again" (
   times: Times,
   seed: Int,
 ) {
-  cues = notes.map(((pitch, ms)) => Cue { pitch: pitch.map(few => Pitch(few)), ms })
+  cues = drawn_cues(notes)
   expect plan(cues, seed, times) == plan(cues.repeat(times), seed)
 }

@@ -2,10 +2,9 @@ import math
 import ./listening { Recording, amplitude, brightness, loudness }
 import ./lullaby
 import ./rota { approach_ms }
+import ./samples { plan_of }
 import ./timing
 import ./tune
-
-fn fitting_for(notes: Str) -> Fitting { fitting.plan(timing.cues(tune.parse(notes), 120), 1) }
 
 fn listen(plan: Fitting, wool: Knit = :jersey, seed: Int = 1) -> Recording {
   var bytes = List<u8>()
@@ -14,7 +13,7 @@ fn listen(plan: Fitting, wool: Knit = :jersey, seed: Int = 1) -> Recording {
 }
 
 test "all the heads hum together, each at its own pitch" {
-  chord = listen(fitting_for("A3 C#4 E4")).part(1700, 2150).mono()
+  chord = listen(plan_of("A3 C#4 E4")).part(1700, 2150).mono()
   for hertz in [220.0, 277.18, 329.63] {
     expect amplitude(chord, hertz) > 0.015
     expect amplitude(chord, hertz * 1.0595) < 0.001
@@ -24,14 +23,14 @@ test "all the heads hum together, each at its own pitch" {
 }
 
 test "the home chord stands out in the hum" {
-  hum = listen(fitting_for("D3 F3 E3 G3 C3:4"), seed: each(1..4)).part(1700, 2150).mono()
+  hum = listen(plan_of("D3 F3 E3 G3 C3:4"), seed: each(1..4)).part(1700, 2150).mono()
   for at_home in [130.81, 164.81, 196.0] {
     expect amplitude(hum, at_home) > 1.3 * max(amplitude(hum, 146.83), amplitude(hum, 174.61))
   }
 }
 
 test "a head brightens and swells on its way up the collar, and dulls on its way back" {
-  sound = listen(fitting_for("A3:2"))  // It's out from 2400 to 3400.
+  sound = listen(plan_of("A3:2"))  // It's out from 2400 to 3400.
   stages = [2000, 2360, 2900, 3400, 3800].map(at => sound.part(at, at + 40).mono())
   bright = stages.map(stage => brightness(stage))
   expect bright[0] < bright[1] < bright[2] and bright[2] > bright[3] > bright[4]
@@ -40,14 +39,14 @@ test "a head brightens and swells on its way up the collar, and dulls on its way
 }
 
 test "a high head's aah is brighter than its hum too" {
-  sound = listen(fitting_for(each("E5:2", "G5:2", "C7:2", "C8:2")), each(:jersey, :lace))
+  sound = listen(plan_of(each("E5:2", "G5:2", "C7:2", "C8:2")), each(:jersey, :lace))
   (hum, aah) = (sound.part(2000, 2040).mono(), sound.part(2900, 2940).mono())
   expect brightness(aah) > 1.1 * brightness(hum)
 }
 
 test "in every knit, the strongest pitch during each note is that note" {
   set_time_limit(120s)
-  plan = fitting_for(each("E D C D E E E:2", "C:1/2 C# D:1/2 G r G:1/2 F#", "C2 C7 G2 G5 A3"))
+  plan = plan_of(each("E D C D E E E:2", "C:1/2 C# D:1/2 G r G:1/2 F#", "C2 C7 G2 G5 A3"))
   sound = listen(plan, each(Knit.all))
   for turn in plan.collar.turns {
     note = sound.part(turn.start, turn.end).mono()
@@ -72,7 +71,7 @@ test "in both ears, a note is stronger than any other head, but for its own octa
 }
 
 test "each knit muffles the chord more than the last, and the rib makes it purr" {
-  plan = fitting_for("A3 C#4 E4")
+  plan = plan_of("A3 C#4 E4")
   chords = Knit.all.map(wool => listen(plan, wool).part(1700, 2180).mono())
   bright = chords.map(chord => brightness(chord))
   for at in 1..bright.size { expect bright[at] < 0.9 * bright[at - 1] }
@@ -86,7 +85,7 @@ test "each knit muffles the chord more than the last, and the rib makes it purr"
 }
 
 test "strays hoot softly at their own pitch, far to one side and then the other" {
-  plan = fitting_for("C4 r:30 A4")
+  plan = plan_of("C4 r:30 A4")
   sound = listen(plan)
   var sides = List<Bool>()
   for trip in plan.sleeves.turns.filter(trip => trip.end < 17_000) {
@@ -101,7 +100,7 @@ test "strays hoot softly at their own pitch, far to one side and then the other"
 }
 
 test "a yawn opens up under the wool, at the head's own pitch" {
-  plan = fitting_for("A3")
+  plan = plan_of("A3")
   sound = listen(plan)
   start = plan.yawns.turns[0].start
   yawn = sound.part(start + 600, start + 900).mono()
@@ -110,7 +109,7 @@ test "a yawn opens up under the wool, at the head's own pitch" {
 }
 
 test "the hum dies away, and the sound starts and ends in silence" {
-  plan = fitting_for("C E G")
+  plan = plan_of("C E G")
   sound = listen(plan, each(Knit.all))
   levels = [plan.bedtime, plan.end() - 6000, plan.end() - 2500].map(
     at => loudness(sound.part(at, at + 2000).mono())
@@ -132,7 +131,7 @@ fn is_anybody_moving(plan: Fitting, ms: Int) -> Bool {
 
 test "the finished WAV has no click, but for tiny crackles while a head is moving" {
   set_time_limit(120s)
-  plan = fitting_for(busy_tune)
+  plan = plan_of(busy_tune)
   sound = listen(plan, each(Knit.all), seed: each(1, 2))
   for ms in 1..plan.end() {
     limit = if is_anybody_moving(plan, ms) or is_anybody_moving(plan, ms - 1) {
@@ -164,14 +163,14 @@ fn noises(plan: Fitting, wool: Knit) -> Recording {
 
 test "no click in the finished WAV hides behind a rustle or a crackle" {
   set_time_limit(120s)
-  (plan, wool) = (fitting_for(busy_tune), each(Knit.lace, :rib))
+  (plan, wool) = (plan_of(busy_tune), each(Knit.lace, :rib))
   expect listen(plan, wool).without(noises(plan, wool)).sharpest_click() < 1e-4
 }
 
 test "a head has the same voice in every tune" (seed: Int) {
-  alone = Hydra(fitting_for("E"), :jersey, seed).singers[0]
-  in_company = Hydra(fitting_for("G C2 E"), :jersey, seed).singers[1]
-  pose = Pose.of(fitting_for("E"), 64, 2650)
+  alone = Hydra(plan_of("E"), :jersey, seed).singers[0]
+  in_company = Hydra(plan_of("G C2 E"), :jersey, seed).singers[1]
+  pose = Pose.of(plan_of("E"), 64, 2650)
   aahs = [alone, in_company].map(singer => {
     var singing = copy singer, block = Block {}
     for _ in 0..10 { singing.sing(pose, 2.65, edit block) }

@@ -1,19 +1,22 @@
-import ./timing { Cue }
+import ./samples { Few, Ms, drawn_cues, plan_of }
 
-// Enough pitches that a tune has several heads, and few enough that they repeat.
-type Few = Int where 60 <= it <= 63
-type Ms = Int where 150 <= it <= 600
+// Notes are kept short, since that's when the heads' movements overlap, and since one test visits
+// every millisecond.
+type QuickMs = Int where 150 <= it <= 600
 
-fn plan_of(notes: [(Few?, Ms)], seed: Int) -> Fitting {
-  fitting.plan(notes.map(((pitch, ms)) => Cue { pitch: pitch.map(few => Pitch(few)), ms }), seed)
+fn quick_plan(notes: [(Few?, QuickMs)], seed: Int) -> Fitting {
+  fitting.plan(drawn_cues(notes.map(((pitch, ms)) => (pitch, Ms(ms)))), seed)
 }
 
 fn Pose.parts(self) -> List<F64> {
   [@presence, @up, @out, @basking, @sleeve, @hoot, @yawn, @asleep]
 }
 
-test "one head at most is out, and every movement is gradual" (notes: List<(Few?, Ms)>, seed: Int) {
-  plan = plan_of(notes.first_items(8), seed)
+test "one head at most is out, and every movement is gradual" (
+  notes: List<(Few?, QuickMs)>,
+  seed: Int,
+) {
+  plan = quick_plan(notes.first_items(8), seed)
   var before = plan.heads.map(head => Pose.of(plan, head, 0))
   for now in 1..=plan.end() {
     poses = plan.heads.map(head => Pose.of(plan, head, now))
@@ -27,8 +30,8 @@ test "one head at most is out, and every movement is gradual" (notes: List<(Few?
   }
 }
 
-test "it ends with everybody inside and asleep" (notes: List<(Few?, Ms)>, seed: Int) {
-  plan = plan_of(notes, seed)
+test "it ends with everybody inside and asleep" (notes: List<(Few?, QuickMs)>, seed: Int) {
+  plan = quick_plan(notes, seed)
   for head in plan.heads {
     expect Pose.of(plan, head, plan.bedtime).asleep == 0.0
     last = Pose.of(plan, head, plan.end() - 3000)
@@ -38,7 +41,7 @@ test "it ends with everybody inside and asleep" (notes: List<(Few?, Ms)>, seed: 
 }
 
 test "the home chord's heads are the last to fall asleep, and its lowest is last of all" {
-  plan = fitting.plan(timing.cues(tune.parse("B3 C D E F G A C5 C:4"), 120), each(1..4))
+  plan = plan_of("B3 C D E F G A C5 C:4", seed: each(1..4))
   var sleepers = List<Text>()
   for now in 0..plan.end() {
     for head in plan.heads {

@@ -1,6 +1,7 @@
 import ./chord
 import ./heads { Temper }
 import ./listening { Recording, amplitude, cents_above, loudness, sharpest_click }
+import ./samples { plan_of }
 import ./timing { Cue }
 import ./tune { Pitch }
 
@@ -21,9 +22,7 @@ fn recorded(plan: Fitting, take singer: Singer) -> Recording {
 }
 
 // A3 has a long note, the quickest notes that there can be, a rest and another long note.
-fn busy_plan(seed: Int) -> Fitting {
-  fitting.plan(timing.cues(tune.parse("A3:2 A3:0.3 C:0.3 A3:0.3 r:0.4 A3:2"), 120), seed)
-}
+fn busy_plan(seed: Int) -> Fitting { plan_of("A3:2 A3:0.3 C:0.3 A3:0.3 r:0.4 A3:2", seed: seed) }
 
 test "a head's aah is in the samples for every millisecond of its turns, and for no other" {
   plan = busy_plan(1)

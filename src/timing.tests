@@ -1,6 +1,6 @@
-fn lengths(notes: Str, tempo: Tempo) -> List<Int> {
-  cues(tune.parse(notes), tempo).map(cue => Int(cue.ms))
-}
+import ./samples { cues_of }
+
+fn lengths(notes: Str, tempo: Tempo) -> List<Int> { cues_of(notes, tempo).map(cue => Int(cue.ms)) }
 
 expect lengths("C D:2 r:1/2 E:1/3", 100) == [600, 1200, 300, 200]
 

@@ -1,11 +1,9 @@
-import ./fitting
 import ./heads { Temper }
 import ./listening { brightness, loudness }
-import ./timing
-import ./tune
+import ./samples { plan_of }
 
 test "a head rustles softly on its way up, and not while it's still" {
-  plan = fitting.plan(timing.cues(tune.parse("C"), 60), 1)  // It climbs from 2180 to 2400.
+  plan = plan_of("C", tempo: 60)  // It climbs from 2180 to 2400.
   wool = each(Knit.all)
   var fidget = Fidget(heads.hatch(60, 1)), sound = List<F64>()
   for now in 0..2400 {
@@ -38,7 +36,7 @@ fn envelope(poses: [Pose], temper: Temper) -> List<F64> {
 
 test "rustles and breaths swell and fade softly, in the collar, down a sleeve and in a yawn" {
   set_time_limit(120s)
-  plan = fitting.plan(timing.cues(tune.parse("C C"), 300), 1)
+  plan = plan_of("C C", tempo: 300)
   poses = List.filled_by(plan.yawns.end() + 100, now => Pose.of(plan, 60, now))
   levels = envelope(poses, each(Temper.all))
   expect 0.01 < (levels.max() else 0.0) < 0.025
