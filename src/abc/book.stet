@@ -1,6 +1,6 @@
-// Finds one tune among those in an ABC file.
+// Finds one tune among those in an ABC file, and splits it into its header and its body.
 import scan
-import ./fields { Field }
+import ./fields { BodyLine, Field }
 import ./refusal { Source }
 
 pub data MissingTune { number: Int? }
@@ -26,8 +26,8 @@ fn without_comment(line: Str) -> Str {
 }
 
 fn begins_tune(line: Str, number: Int?) -> Bool {
-  value = line.strip_prefix("X:") else return false
-  number is none or without_comment(value).trim().to_int() == number
+  fields.name_of(line) == 'X'
+    and (number is none or fields.value_of(without_comment(line)).to_int() == number)
 }
 
 fn source_at(lines: [Str], at: Size) -> Source {
@@ -37,26 +37,59 @@ fn source_at(lines: [Str], at: Size) -> Source {
 // The last L: and the last M: before the book's first tune.
 fn defaults_in(lines: [Str]) -> List<Field> {
   top = lines[..lines.find_where(line => begins_tune(line, none)) else lines.size]
-  ["L:", "M:"].filter_map(name => {
-    fields.parse(source_at(top, try top.find_last_where(line => line.starts_with(name))))
+  "LM".bytes.filter_map(name => {
+    fields.parse(source_at(top, try top.find_last_where(line => fields.name_of(line) == name)))
   })
 }
 
-// A tune's lines, from its X: on and without comments, and the fields that its book gives it.
-pub data Entry { lines: List<Source>, defaults: List<Field> }
+// Where the K: is that ends the header, for the tune that begins at `first`.
+fn find_key(lines: [Str], first: Size) -> Size? {
+  for at in first + 1..lines.size {
+    if lines[at].is_blank() or begins_tune(lines[at], none) { break }
+    if fields.name_of(lines[at]) == 'K' { return at }
+  }
+
+  none
+}
+
+fn header_in(lines: [Str], first: Size, key_at: Size) -> List<Field> {
+  var header = List<Field>()
+  for at in first..=key_at {
+    line = source_at(lines, at)
+    if line.text.is_empty() { continue }
+    header.push(fields.parse(line) else fail line.refusal(:before_key))
+  }
+
+  header
+}
+
+// The body runs to a blank line, the next tune's X: or the end of the book.
+fn body_after(lines: [Str], key_at: Size) -> List<BodyLine> {
+  var body = List<BodyLine>()
+  for at in key_at + 1..lines.size {
+    if lines[at].is_blank() { break }
+    source = source_at(lines, at)
+    if source.text.is_empty() { continue }
+    line = fields.body_line(source)
+    if line is :field(Field { name: 'X', .. }) { break }
+    body.push(line)
+  }
+
+  body
+}
+
+// A tune without its comments. Its header runs from its X: to its K:, and the defaults are the
+// fields that its book gives it.
+pub data Entry { header: List<Field>, body: List<BodyLine>, defaults: List<Field> }
 
 // Finds the first tune, or the first with this number.
 pub fn find(book: Str, number: Int?) -> Entry {
   lines = book.lines()
   first = lines.find_where(line => begins_tune(line, number)) else fail MissingTune { number }
-  var found = List<Source>(), is_past_header = false
-  for at in first..lines.size {
-    line = lines[at]
-    is_music = is_past_header and fields.is_disguised_music(line)
-    if at > first and not is_music and (line.is_blank() or begins_tune(line, none)) { break }
-    found.push(source_at(lines, at))
-    if fields.ends_header(line) { is_past_header = true }
+  key_at = find_key(lines, first) else fail source_at(lines, first).refusal(:no_key)
+  Entry {
+    header: header_in(lines, first, key_at),
+    body: body_after(lines, key_at),
+    defaults: defaults_in(lines),
   }
-
-  Entry { lines: found, defaults: defaults_in(lines) }
 }

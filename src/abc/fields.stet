@@ -7,24 +7,35 @@ import ./refusal { Source }
 
 pub data Field { name: u8, value: Text, source: Source }
 
-// The field that a line or a pair of brackets holds, if any. "+:" continues an earlier field.
-pub fn parse(source: Source) -> Field? {
-  [name, ':', ..] = source.text.bytes else return none
-  if not name.is_letter() and name != '+' { return none }
-  Field { name, value: source.text[2..].trim(), source }
+// The name of the field that some text begins with, if any. "+:" continues an earlier field.
+pub fn name_of(text: Str) -> u8? {
+  [name, ':', ..] = text.bytes else return none
+  if name.is_letter() or name == '+' { name } else { none }
 }
 
-pub fn ends_header(line: Str) -> Bool { line.starts_with("K:") }
+pub fn value_of(text: Str) -> Str {
+  require name_of(text) is not none
 
-// After the header, a line such as "A:|" or "H::" is music with a repeat sign, though it looks like
-// a field. Only lines of words or symbols may begin that way.
-pub fn is_disguised_music(line: Str) -> Bool {
+  text[2..].trim()
+}
+
+// The field that a line or a pair of brackets holds, if any.
+pub fn parse(source: Source) -> Field? {
+  Field { name: try name_of(source.text), value: value_of(source.text), source }
+}
+
+// A line that comes after the header.
+pub type BodyLine = field(Field) | music(Source)
+
+// A line such as "A:|" or "H::" is music with a repeat sign, though it looks like a field. Only
+// lines of words or symbols may begin that way.
+fn is_disguised_music(line: Str) -> Bool {
   line.bytes is [name, ':', '|' | ':', ..] and name.is_letter() and name is not 'w' | 'W' | 's'
 }
 
-// The field that a line after the header holds, if any.
-pub fn parse_in_music(line: Source) -> Field? {
-  if is_disguised_music(line.text) { none } else { parse(line) }
+pub fn body_line(line: Source) -> BodyLine {
+  if not is_disguised_music(line.text) and parse(line) is some(field) { return :field(field) }
+  :music(line)
 }
 
 // What the fields so far say about the notes that follow them.
@@ -57,29 +68,27 @@ fn tempo_in(fields: [Field]) -> Tempo? {
   none
 }
 
-pub data Header { staff: Staff, tempo: Tempo?, line_count: Size }
+pub data Header { staff: Staff, tempo: Tempo? }
 
-// Reads a tune's lines from its X: to its K:. The book's defaults serve for the fields that it
-// lacks.
-pub fn header(lines: [Source], defaults: [Field] = []) -> Header {
-  require not lines.is_empty()
-
-  key_at = lines.find_where(line => ends_header(line.text)) else fail lines[0].refusal(:no_key)
-  var fields = List<Field>()
-  for line in lines[..=key_at] {
-    if not line.text.is_empty() { fields.push(parse(line) else fail line.refusal(:before_key)) }
-  }
-
+// Reads a tune's own header. The book's defaults serve for the fields that it lacks.
+pub fn header(take fields: List<Field>, defaults: [Field]) -> Header {
   fields.append(defaults.filter(field => fields.all(own => own.name != field.name)))
   meter = fields.last_where(field => field.name == 'M')?.value else ""
   var staff = Staff { unit: length.default_unit(meter) }
   for field in fields { staff.apply(field) }
-  Header { staff, tempo: tempo_in(fields), line_count: key_at + 1 }
+  Header { staff, tempo: tempo_in(fields) }
 }
 
-pub fn title(lines: [Source]) -> Text {
-  key_at = lines.find_where(line => ends_header(line.text)) else lines.size
-  fields = lines[..key_at].filter_map(parse) + lines[key_at..].filter_map(parse_in_music)
-  first = fields.first_where(field => field.name == 'T')
-  if first is some(field) and not field.value.is_empty() { field.value } else { "untitled" }
+// The value of the first T:, which may come after the header.
+fn first_title(own: [Field], body: [BodyLine]) -> Text? {
+  if own.first_where(field => field.name == 'T') is some(field) { return field.value }
+  for line in body {
+    if line is :field(field) and field.name == 'T' { return field.value }
+  }
+
+  none
+}
+
+pub fn title(own: [Field], body: [BodyLine]) -> Text {
+  if first_title(own, body) is some(text) and not text.is_empty() { text } else { "untitled" }
 }

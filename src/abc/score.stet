@@ -1,5 +1,5 @@
 // Reads a tune's music in the order that it's written. Each note keeps what's in force there.
-import ./fields { Staff }
+import ./fields { BodyLine, Staff }
 import ./fraction { Fraction }
 import ./key { Signature }
 import ./length
@@ -81,10 +81,13 @@ fn Reader.add(edit self, token: Token) {
   }
 }
 
-pub fn parse(lines: [Source], staff: Staff) -> List<Item> {
+pub fn parse(body: [BodyLine], staff: Staff) -> List<Item> {
   var reader = Reader { staff }
-  for line in lines {
-    for token in symbols.read_line(line) { reader.add(token) }
+  for line in body {
+    match line {
+      :field(field) => reader.staff.apply(field)
+      :music(music) => for token in symbols.read_line(music) { reader.add(token) }
+    }
   }
 
   if (reader.tuplet else reader.broken) is some(stretch) {

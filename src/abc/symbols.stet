@@ -179,10 +179,6 @@ fn read_symbol(edit scanner: Scanner, line: Size) -> Symbol {
 }
 
 pub fn read_line(line: Source) -> List<Token> {
-  if fields.parse_in_music(line) is some(field) {
-    return [Token { symbol: :field(field), source: line }]
-  }
-
   var scanner = scan.new(line.text), tokens = List<Token>()
   while not scanner.is_at_end() {
     start = scanner.offset()
