@@ -4,7 +4,7 @@ import io
 import sockets
 import tasks
 import ./abc { Page }
-import ./filling { Filling, NoLengthFits }
+import ./arrangement { Song }
 import ./fitting { Fitting }
 import ./hydra
 import ./knit { Knit }
@@ -18,6 +18,8 @@ import ./wav
 // No file is changed except by saving the WAV, so the claim in `run` covers the whole program.
 claim never uses files except [files.read, save]
 claim never uses save except [run]
+
+const usual_tempo = 88
 
 // A drowsy hydra hums a tune inside its pullover.
 data Options {
@@ -74,11 +76,26 @@ fn protect_book(options: Options) {
   if io.is_same_file(book, out) { fail SavesOverBook { book, out } }
 }
 
-// The ABC tune that was asked for, if any. Old books often aren't UTF-8, but their music is ASCII.
-fn read_page(options: Options) -> Page? {
-  file = try options.abc
+// Old books often aren't UTF-8, but their music is ASCII.
+fn read_page(file: cli.FileOrDash, number: Int?) -> Page {
   book = io.reader_or_stdin(file.path()).read_all() catch cause { fail Unreadable { cause } }
-  abc.parse(book.utf8_lossy(), options.number)
+  abc.parse(book.utf8_lossy(), number)
+}
+
+// The song is from a book, or is typed, or else is made up from the seed.
+fn choose_song(options: Options) -> Song {
+  if options.abc is some(file) {
+    Page { title, tempo, steps } = read_page(file, options.number)
+    return Song { steps, tempo: options.tempo else tempo else usual_tempo, title }
+  }
+
+  steps = if options.notes.is_empty() {
+    lullaby.compose(options.seed)
+  } else {
+    tune.parse(options.notes.join(" "))
+  }
+
+  Song { steps, tempo: options.tempo else usual_tempo }
 }
 
 fn save(path: Path?, plan: Fitting, knit: Knit, seed: Int) {
@@ -103,32 +120,11 @@ fn run(options: Options) {
     if options.length is some(length) { sung.end() == length.ms }
   }
 
-  page = read_page(options)
+  song = choose_song(options)
   protect_book(options)  // This comes before any advice about --length, which couldn't be taken.
-  steps = if page is some(found) {
-    found.steps
-  } else if options.notes.is_empty() {
-    lullaby.compose(options.seed)
-  } else {
-    tune.parse(options.notes.join(" "))
-  }
-
-  tempo = options.tempo else page?.tempo else 88
-  cues = timing.cues(steps, tempo) catch too_long {
-    if options.length is not none { fail NoLengthFits {} }
-    fail too_long
-  }
-
-  Filling { plan, times } = if options.length is some(length) {
-    filling.fill(cues, options.seed, length.ms)
-  } else {
-    Filling { plan: fitting.plan(cues, options.seed), times: 1 }
-  }
-
-  save(options.path(), plan, options.knit, options.seed)
-  if page is some(found) { io.print_error(programme.book_line(found.title, tempo)) }
-  io.print_error(programme.notes(steps, tempo, plan, options.knit, options.seed))
-  if options.length is some(length) { io.print_error(programme.length_line(times, length)) }
+  arranged = arrangement.arrange(song, options.seed, options.length)
+  save(options.path(), arranged.plan, options.knit, options.seed)
+  io.print_error(programme.report(song, arranged, options.knit, options.seed))
 }
 
 // A signal cancels a save before it ends the program, so that no unfinished file is left behind.
