@@ -15,7 +15,7 @@ pub data Filled { times: Size, length: RunningTime }
 pub data Arrangement { plan: Fitting, filled: Filled? = none }
 
 pub fn arrange(song: Song, seed: Int, length: RunningTime?) -> Arrangement {
-  claim if succeeds { result.plan.end() <= wav.longest_ms }
+  claim if succeeds { result.plan.end() <= wav.capacity_ms }
   claim if succeeds and length is some(asked) { result.plan.end() == asked.ms }
 
   if length is some(asked) { return to_length(song, seed, asked) }

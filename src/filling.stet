@@ -1,6 +1,7 @@
 // Fills a chosen length of time with a tune.
 import ./fitting { Fitting }
 import ./running_time
+import ./time_limits { longest_length_ms }
 import ./timing { Cue }
 
 pub data Filling { plan: Fitting, times: Size }
@@ -12,8 +13,7 @@ fn TooShort.advised_seconds(self) -> Int { @needed_ms.ceil_div(1000) }
 
 pub TooShort is Shown {
   fn text(self) -> LogLine {
-    seconds = @advised_seconds()
-    needed: LogLine = "{seconds / 60}:{(seconds % 60).zero_pad(2)}"
+    needed = running_time.written(@advised_seconds())
     "--length is too short: it takes {needed} to wake, sing this tune once and fall asleep"
   }
 }
@@ -66,7 +66,7 @@ pub fn fill(cues: [Cue], seed: Int, ms: Size) -> Filling {
 
   // Strays and yawns fall differently for each number of times, so one time more can even end
   // sooner. Counting down finds the most that fit.
-  most = ms / cues.sum(cue => Int(cue.ms))
+  most = ms / timing.tune_ms(cues)
   for times in reverse 1..most + 1 {
     plan = fitting.plan(cues, seed, times)
     if plan.end() <= ms {
@@ -75,7 +75,7 @@ pub fn fill(cues: [Cue], seed: Int, ms: Size) -> Filling {
   }
 
   needed_ms = fitting.plan(cues, seed).end()
-  if needed_ms > running_time.longest_ms { fail NoLengthFits {} }
+  if needed_ms > longest_length_ms { fail NoLengthFits {} }
   fail TooShort { needed_ms }
 }
 

@@ -170,7 +170,7 @@ fn yawns_for(heads: [Pitch], bedtime: Size, edit rng: Rng) -> Rota {
 pub fn plan(cues: [Cue], seed: Int, times: Size = 1) -> Fitting {
   require times >= 1
 
-  spec period = cues.sum(cue => cue.ms)
+  spec tune_ms = cues.sum(cue => cue.ms)
 
   // There's one head for each different pitch.
   claim every pitch: Pitch {
@@ -183,13 +183,13 @@ pub fn plan(cues: [Cue], seed: Int, times: Size = 1) -> Fitting {
   claim every time in 0..times {
     every at in 0..cues.size {
       cues[at].pitch is none
-        or any turn in result.collar.turns { sings(turn, cues, at, time * period) }
+        or any turn in result.collar.turns { sings(turn, cues, at, time * tune_ms) }
     }
   }
 
   claim every turn in result.collar.turns {
     any time in 0..times {
-      any at in 0..cues.size { sings(turn, cues, at, time * period) }
+      any at in 0..cues.size { sings(turn, cues, at, time * tune_ms) }
     }
   }
 
@@ -198,17 +198,16 @@ pub fn plan(cues: [Cue], seed: Int, times: Size = 1) -> Fitting {
   claim every trip in result.sleeves.turns { result.heads.has(trip.head) }
 
   // Nobody goes to bed until the last time is over, with any closing rest.
-  claim result.bedtime >= prelude_ms + times * period
+  claim result.bedtime >= prelude_ms + times * tune_ms
 
   // Waking and bedtime add little to the tune, so the longest one still fits in a WAV.
-  claim result.end() <= times * period + 17_000
+  claim result.end() <= times * tune_ms + 17_000
 
   var rng = random.new(seed)
   heads = heads_for(cues)
-  tune_ms = cues.sum(cue => Int(cue.ms))
-  collar = collar_for(cues).repeated(times, tune_ms)
+  collar = collar_for(cues).repeated(times, timing.tune_ms(cues))
   sleeves = sleeves_for(heads, collar, edit rng)
-  tune_end = prelude_ms + times * tune_ms
+  tune_end = prelude_ms + times * timing.tune_ms(cues)
   bedtime = max(tune_end, max(collar.end() + approach_ms, sleeves.end()))
   yawns = yawns_for(heads, bedtime, edit rng)
 

@@ -46,7 +46,7 @@ fn Hydra.perform(edit self, fitting: Fitting, now: Size) -> Block {
 
 // Passes the fitting's WAV to `add` in pieces, so that a long one takes no more memory.
 pub fn record<E>(fitting: Fitting, knit: Knit, seed: Int, add: fn([u8]) fails E) {
-  proved require fitting.end() <= wav.longest_ms
+  proved require fitting.end() <= wav.capacity_ms
 
   var hydra = Hydra(fitting, knit, seed)
   add(wav.header(fitting.end()))

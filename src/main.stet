@@ -99,7 +99,7 @@ fn choose_song(options: Options) -> Song {
 }
 
 fn save(path: Path?, plan: Fitting, knit: Knit, seed: Int) {
-  proved require plan.end() <= wav.longest_ms
+  proved require plan.end() <= wav.capacity_ms
 
   io.save_or_print(path, add => {
     hydra.record(plan, knit, seed, piece => {

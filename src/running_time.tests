@@ -9,6 +9,12 @@ test "every time from 0:01 to 360:00 is read, and no other" {
   }
 }
 
+test "every time that's written reads back the same" {
+  for seconds in 1..=21_600 {
+    expect RunningTime.read("{written(seconds)}").map(time => Int(time.ms)) == seconds * 1000
+  }
+}
+
 test "the minutes may have any number of leading zeros, which are shown" {
   given = "0".repeat(each(1, 2, 100)) + "1:05"
   time = RunningTime.read(given) else panic("it was refused")

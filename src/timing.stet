@@ -1,4 +1,5 @@
 // Turns a tune's beats into milliseconds.
+import ./time_limits { longest_tune_ms }
 import ./tune { Pitch, Step }
 
 // Beats a minute.
@@ -7,11 +8,15 @@ pub type Tempo = Int where it >= 1, "must be at least 1"
 // The least time in which a head can pop out, be heard and duck back without a jolt.
 const shortest_note_ms = 150.0
 
-// A WAV file can hold a little more than this, which leaves room for waking and for sleep.
-const longest_tune_ms = 6 * 60 * 60 * 1000
-
 // A step of the tune, and how long it lasts.
 pub data Cue { pitch: Pitch?, ms: Size } where pitch is none or ms > 0
+
+// How long the tune lasts, when it's sung once.
+pub fn tune_ms(cues: [Cue]) -> Int {
+  claim result == cues.sum(cue => cue.ms)
+
+  cues.sum(cue => Int(cue.ms))
+}
 
 pub type TooLong {}
 

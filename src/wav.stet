@@ -7,7 +7,7 @@ pub const frames_per_second = frames_per_ms * 1000
 const bytes_per_frame = 4
 
 // A WAV's sizes have 32 bits, which is enough for about 6 hours and 12 minutes.
-pub const longest_ms = ((1 << 32) - 44) / (frames_per_ms * bytes_per_frame)
+pub const capacity_ms = ((1 << 32) - 44) / (frames_per_ms * bytes_per_frame)
 
 // One millisecond of one channel. Full scale is 1.
 pub type Samples = [F64; frames_per_ms]
@@ -28,7 +28,7 @@ pub fn speaker_gains(pan: F64) -> (F64, F64) {
 
 // The 44 bytes that start a file with this much sound in it.
 pub fn header(ms: Size) -> List<u8> {
-  proved require ms <= longest_ms
+  proved require ms <= capacity_ms
 
   data_size = ms * frames_per_ms * bytes_per_frame
   var bytes = copy "RIFF".bytes
@@ -76,7 +76,7 @@ test "the header counts the sound that follows it" {
 }
 
 test "the header describes plain 16-bit stereo at 48 kHz, in every field" {
-  bytes = header(longest_ms)
+  bytes = header(capacity_ms)
   expect bytes[..4] == "RIFF" and bytes[8..16] == "WAVEfmt " and bytes[36..40] == "data"
   expect [20, 22, 32, 34].map(at => bytes.load_le16(at)) == [1, 2, 4, 16]
   expect [16, 24, 28].map(at => bytes.load_le32(at)) == [16, 48_000, 192_000]
