@@ -3,6 +3,7 @@
 import random { Rng }
 import ./chord { Chord }
 import ./rota { Rota, Turn, approach_ms }
+import ./seeding
 import ./timing { Cue }
 import ./tune { Pitch }
 
@@ -203,7 +204,7 @@ pub fn plan(cues: [Cue], seed: Int, times: Size = 1) -> Fitting {
   // Waking and bedtime add little to the tune, so the longest one still fits in a WAV.
   claim result.end() <= times * tune_ms + 17_000
 
-  var rng = random.new(seed)
+  var rng = seeding.rng_for(:plan, seed)
   heads = heads_for(cues)
   collar = collar_for(cues).repeated(times, timing.tune_ms(cues))
   sleeves = sleeves_for(heads, collar, edit rng)

@@ -1,5 +1,5 @@
 // Who the heads are. A head's character comes from the seed and its pitch, and from nothing else.
-import random
+import ./seeding
 import ./tune { Pitch }
 
 // `vibrato` is in wobbles a second, and `wobble` is its depth in cents. `throat` scales the vowel's
@@ -22,7 +22,7 @@ pub data Head {
   temper: Temper,
   nook: F64,  // where it curls up inside, from -1 on the far left to 1 on the far right
   breath_seconds: F64,
-  seed: u64,  // for the grain of its voice
+  seed: u64,  // its own: stream 0 is for its voice's grain and its rustle, and 1 for its breath
 }
 
 // Each run of 22 keys uses each name once, and has its own title, so no two heads share a name.
@@ -35,7 +35,7 @@ const names: List<Text> = [
 ]
 
 pub fn hatch(pitch: Pitch, seed: Int) -> Head {
-  var rng = random.stream(seed, pitch)
+  var rng = seeding.rng_for_head(pitch, seed)
   key = pitch - 21
   name = names[(key + seed.floor_mod(names.size)) % names.size]
   side = if rng.chance(0.5) { -1.0 } else { 1.0 }

@@ -2,6 +2,7 @@
 // It keeps to a five-note scale, which has no semitones to sour the hum.
 import math
 import random { Rng }
+import ./seeding
 import ./tune { Pitch, Step }
 
 // Steps of the scale above the home note.
@@ -67,7 +68,7 @@ fn phrase(edit rng: Rng, meter: Meter, start: [Note], goal: Degree) -> List<Note
 }
 
 pub fn compose(seed: Int) -> List<Step> {
-  var rng = random.stream(seed, 0)
+  var rng = seeding.rng_for(:lullaby, seed)
   home = rng.between(55, 64)
   lullaby_on(home, edit rng)
 }

@@ -4,6 +4,7 @@ import random { Rng }
 import ./heads { Head }
 import ./knit { Knit }
 import ./pose { Pose }
+import ./seeding
 import ./wav { Block, frames_per_ms, frames_per_second, mix, progress, speaker_gains }
 
 // A band of noise, from a state-variable filter.
@@ -64,7 +65,11 @@ pub fn Fidget.stir(edit self, pose: Pose, knit: Knit, edit block: Block) -> F64 
 pub type Pullover { knit: Knit, rumble: Hiss, sparks: Rng, charge: F64 = 0.0 }
 
 pub fn Pullover.new(knit: Knit, seed: Int) -> Pullover {
-  Pullover { knit, rumble: Hiss { rng: random.stream(seed, 1) }, sparks: random.stream(seed, 2) }
+  Pullover {
+    knit,
+    rumble: Hiss { rng: seeding.rng_for(:rumble, seed) },
+    sparks: seeding.rng_for(:sparks, seed),
+  }
 }
 
 // `awake` is the part of the hydra that's awake and humming.
