@@ -59,7 +59,8 @@ pub fn Pose.of(fitting: Fitting, head: Pitch, now: Size) -> Pose {
   strayed = fitting.sleeves.reach(head, now)
   down_sleeve = ease(strayed, sleeve_ms)
 
-  // The sleeves are visited by turns.
+  // The sleeves are visited by turns. Adding the number of heads makes the first visit go left in
+  // some tunes and right in others, which matters since many tunes get only one.
   is_left = (fitting.sleeves.turns_over(now) + fitting.heads.size) % 2 == 0
   Pose {
     presence: ease(now - wakes_at, 900) * ease(fitting.end() - silence_ms - now, 4000),

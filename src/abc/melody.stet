@@ -9,7 +9,7 @@ import ./score { Item, Note }
 import ./symbols { Tone }
 
 // A note or a rest as it's sung, before any tie joins it to the next.
-data Sound { pitch: Pitch?, beats: Fraction, is_tied: Bool, source: Source }
+data SungNote { pitch: Pitch?, beats: Fraction, is_tied: Bool, source: Source }
 
 // A tone's MIDI number, whether or not a head can reach it.
 fn height(tone: Tone, signature: Signature) -> Int {
@@ -25,8 +25,8 @@ fn after_ties(tone: Tone, carried: Map<Int, Int>) -> Tone {
   Tone { ..tone, accidental: tone.accidental else carried.get(tone.natural) }
 }
 
-fn sounds_of(items: [Item]) -> List<Sound> {
-  var sounds = List<Sound>(), carried = Map<Int, Int>()
+fn sung_notes(items: [Item]) -> List<SungNote> {
+  var sung = List<SungNote>(), carried = Map<Int, Int>()
   for at in repeats.order(items) {
     :note(note) = items[at] else continue
     tones = note.tones.map(tone => after_ties(tone, carried))
@@ -35,7 +35,7 @@ fn sounds_of(items: [Item]) -> List<Sound> {
 
     // A chord may have its highest pitch more than once, and in more than one spelling.
     tied = tones.filter(tone => tone.is_tied and height(tone, note.signature) == highest)
-    sounds.push(Sound {
+    sung.push(SungNote {
       pitch,
       beats: note.beats,
       is_tied: not tied.is_empty(),
@@ -45,42 +45,42 @@ fn sounds_of(items: [Item]) -> List<Sound> {
     carried = carried_by(tied)
   }
 
-  sounds
+  sung
 }
 
-// The pitches of the sounds, apart from those that a tie from the same pitch leads to.
-spec fn struck(sounds: [Sound]) -> [Pitch?] {
-  last = sounds.last() else return []
-  earlier = sounds[..sounds.size - 1]
+// The pitches of the notes, apart from those that a tie from the same pitch leads to.
+spec fn struck(notes: [SungNote]) -> [Pitch?] {
+  last = notes.last() else return []
+  earlier = notes[..notes.size - 1]
   is_held = earlier.last() is some(before) and before.is_tied and before.pitch == last.pitch
   if is_held { struck(earlier) } else { struck(earlier) + [last.pitch] }
 }
 
-fn join_ties(sounds: [Sound]) -> List<Sound> {
-  claim result.map(sound => sound.pitch) == struck(sounds)
+fn join_ties(notes: [SungNote]) -> List<SungNote> {
+  claim result.map(note => note.pitch) == struck(notes)
 
-  var joined = List<Sound>()
-  for done, sound in sounds {
-    invariant joined.map(each => each.pitch) == struck(sounds[..done])
+  var joined = List<SungNote>()
+  for done, note in notes {
+    invariant joined.map(each => each.pitch) == struck(notes[..done])
     invariant if joined.last() is some(last) {
-      last.pitch == sounds[done - 1].pitch and last.is_tied == sounds[done - 1].is_tied
+      last.pitch == notes[done - 1].pitch and last.is_tied == notes[done - 1].is_tied
     }
 
-    if edit joined.last() is some(held) and held.is_tied and held.pitch == sound.pitch {
-      held.beats = held.beats.plus(sound.beats)
-      held.is_tied = sound.is_tied
+    if edit joined.last() is some(held) and held.is_tied and held.pitch == note.pitch {
+      held.beats = held.beats.plus(note.beats)
+      held.is_tied = note.is_tied
     } else {
-      joined.push(sound)
+      joined.push(note)
     }
   }
 
   joined
 }
 
-fn Sound.step(self) -> Step? {
+fn SungNote.step(self) -> Step? {
   Step { pitch: @pitch, beats: try Beats.of(try @beats.to_float()) }
 }
 
 pub fn steps(items: [Item]) -> List<Step> {
-  join_ties(sounds_of(items)).map(sound => sound.step() else fail sound.source.refusal(:bad_length))
+  join_ties(sung_notes(items)).map(note => note.step() else fail note.source.refusal(:bad_length))
 }
