@@ -1,16 +1,37 @@
 # Hydra in a Pullover
 
-A drowsy hydra has one pullover, and the pullover has one neck. Give this command a tune, or just a
-seed, and it writes a WAV of the fitting. There's a head for each pitch, and they all hum inside
-the wool. When a note is due, its head rustles up the collar and pops out into an "aah". Idle heads
-stray down the sleeves and hoot, so try it with headphones. Then they yawn, and fall asleep.
+This command turns a short tune into a sleepy, woolly piece of humming, and saves it as a WAV file.
+You can type the tune, take it from a book of tunes in ABC notation, or let a seed make one up.
+
+The singer is a drowsy hydra, whose one pullover has one neck. It has a head for each pitch, and
+they all hum inside the wool. When a note is due, its head rustles up the collar and pops out into
+an "aah". Idle heads stray down the sleeves and hoot, so try it with headphones. Then they yawn, and
+fall asleep. The whole performance is called a fitting.
 
 ## Running it
 
-Build it with `stet build`, which writes tmp/main.
+Build the program, which writes tmp/main, and give it a tune.
+
+    stet build
+    tmp/main "C C G G A A G:2 | F F E E D D C:2" --knit lace -o twinkle.wav
+
+That saves twinkle.wav, which is 25 seconds of stereo sound in 4,801,580 bytes. It then says this on
+standard error:
+
+    One pullover in airy lace, one neck, 6 heads.
+      C4  Mitten, who is grumbly, has 3 notes.
+      D4  Clement, who is grumbly, has 2 notes.
+      E4  Mabel, who is proud, has 2 notes.
+      F4  Little Osbert, who is dreamy, has 2 notes.
+      G4  Little Fennel, who is proud, has 3 notes.
+      A4  Little Agnes, who is bashful, has 2 notes.
+    The sleeves get 2 visits.
+    The tune: C4 C4 G4 G4 A4 A4 G4:2 F4 F4 E4 E4 D4 D4 C4:2
+
+The last line is in a form that you can edit and give back. Here are two more to try. The first
+makes up a lullaby and saves it as hydra.wav, and the second purrs a low tune.
 
     tmp/main --seed 6
-    tmp/main "C C G G A A G:2 | F F E E D D C:2" --knit lace -o twinkle.wav
     tmp/main "A2:2 C3 E3:1.5 D3:1/2 C3 r B2 G#2 A2:3" --knit rib --tempo 70 -o purr.wav
 
 A note is a letter, an optional `#` or `b`, and an octave, which is 4 if it's left out. `r` is a
@@ -26,14 +47,16 @@ rest. Each lasts a beat, or as many as follow its colon. Commas and bar lines ar
 | `--number N` | With `--abc`, sings the first tune whose `X:` is N. |
 | `-o`, `--out FILE` | Where to save the WAV, replacing what's there. The default is hydra.wav, and `-` prints it. |
 
-The heads are introduced on standard error, along with the tune, in a form that you can edit and
-give back. The exit code is 2 for a mistake in the request, and 1 if the WAV couldn't be saved.
-If you stop it with Ctrl-C, the old file is kept, and the unfinished one is removed.
+The exit code is 2 for a mistake in the request, and 1 if the WAV couldn't be saved. If you stop the
+program with Ctrl-C, the old file is kept, and the unfinished one is removed.
 
 The WAV is never written over the book that `--abc` names. That's refused, whether it's by another
-spelling, a link or the default hydra.wav. A book on standard input isn't protected.
+spelling, a link or the default hydra.wav. A book on standard input isn't protected, and a link
+that's changed while the hydra runs isn't noticed.
 
 ## Singing for a chosen time
+
+Give `--length` to make a WAV that lasts exactly as long as you need.
 
     tmp/main --seed 6 --length 20:00
     tmp/main "C D E F G:4" --tempo 120 --length 1:00
@@ -103,59 +126,73 @@ These limits can change a tune without a warning:
 
 ## What's proved
 
-Most proofs are about the fitting's plan: when each note is due, and where each head is at every
-millisecond. They cover each step from beats to movements, but handing one step's answer to the next
-is mostly only tested. No proof reaches the sound itself, so what you hear is only tested too.
+`stet prove` shows that the rules below hold for every input. Most are about the fitting's plan,
+which says when each note is due, and where each head is at every millisecond. Each is proved of the
+step that does that job, given what the step is handed. No proof reaches the sound itself.
 
-- Only one head is ever through the collar. A head's aah is set to silence unless it's through, so
-  no two heads' aahs share a millisecond. The room's echo of one does ring on under the next.
+These are proved of the tune and its timing:
+
 - There's exactly one head for each different pitch.
 - Each note and rest lasts its beats, rounded to a millisecond, at one tempo for the whole tune.
   That's the tempo you asked for, or else the fastest that gives every note 150 ms.
 - No note is shorter than 150 ms, if every length is between a billionth of a beat and a billion.
+- A tune that's accepted is short enough for a WAV, with its waking and its bedtime.
+- A made-up lullaby ends on the note that was picked as its home.
+- ABC's repeats lose no note, and play none more than twice. Its ties keep the pitches in order, and
+  join a note only to the next one, when that has the same pitch.
+
+These are proved of the heads:
+
+- Only one head is ever through the collar. A head's aah is set to silence unless it's through, so
+  no two heads' aahs share a millisecond. The room's echo of one does ring on under the next.
 - A note's head is through the collar for just that note's time, in the tune's order, and no head is
   through at any other time.
 - No head jumps. In a millisecond, it goes at most 3% of the way up the collar, out of it or along
   a sleeve.
 - At least one trip down a sleeve is planned, and trips go left and right by turns. A stray is
-  nowhere near the collar. That it gets far enough to hoot is only tested.
-- From bedtime, no head is in the collar or a sleeve. The home chord's heads are due to drop off
-  after all the others. Every head is asleep for the last 3 s, and faded out for the last 0.5 s.
+  nowhere near the collar.
+- From bedtime, no head is in the collar or a sleeve. The heads of the chord that was picked as
+  the tune's home are due to drop off after all the others. Every head is asleep for the last 3 s,
+  and faded out for the last 0.5 s.
 - No temper's vibrato is set deeper than a quarter of a semitone.
-- A made-up lullaby ends on the note that was picked as its home.
-- A tune that's accepted is short enough for a WAV, with its waking and its bedtime.
-- With `--length`, the plan lasts exactly that long. The tune is sung whole, with its rests, at
-  least once, and each time starts just as the last one ends.
+
+These are proved of `--length`:
+
+- The plan lasts exactly that long. The tune is sung whole, with its rests, at least once, and each
+  time starts just as the last one ends.
 - It's sung as many times as fit, and a length is only called too short if no number of times fits.
   Waking and bedtime take up at most 17 s of the length.
-- The length that's advised is the shortest that holds the tune once. It's at most 360:00, and isn't
-  too short in its turn. Writing it as M:SS and reading that back are only tested.
-- With `--abc FILE`, the WAV isn't saved or printed until the system has said that it's going to
-  another file, and nothing but that save changes a file. That the save touches just that file, and
-  that the system knows a book by all its names, are only tested. A link that's changed while the
-  hydra runs isn't noticed.
-- ABC's repeats lose no note, and play none more than twice. Its ties keep the pitches in order, and
-  join a note only to the next one, when that has the same pitch. Which notes repeat, the order that
-  repeats put them in, and each note's pitch and length are only tested.
+- The number of seconds that's advised is the least that holds the tune once. It's at most 360
+  minutes, and isn't too short in its turn.
 
-The compiler also checks that nothing reads the clock, an environment variable or a random number
-that didn't come from the seed.
+With `--abc FILE`, it's proved that the WAV isn't saved or printed until the system has said that
+it's going to another file.
+
+The compiler also checks that nothing but that save changes a file, and that nothing reads the
+clock, an environment variable or a random number that didn't come from the seed.
 
 ## What's only tested
 
-Reading the options and the tune, typed or in ABC, saving the file or stopping partway, that a tune
-of up to six hours is accepted, how often heads stray, finding the home chord, a lullaby's bars and
-its scale, and all of turning the heads' movements into sound.
+`stet test --scripts` tries the rest on examples and on generated inputs, which can miss a mistake.
 
-ABC's keys, accidentals, chords, ties and repeats are compared with a plain model on generated
-tunes, a book's defaults on generated books, and every key with its mode's scale. That music isn't
-taken for a field is tested with every letter, before generated music. That a tune typed back gives
-the same WAV is tested on examples.
+- The options and the tune, typed or in ABC, are read rightly, and a tune of up to six hours is
+  accepted.
+- Each proved step from beats to movements is handed the answer of the step before. Little of that
+  handing on is proved.
+- The WAV is saved, or stopped partway, without touching any other file. The system knows a book by
+  all its names.
+- Heads stray now and then, and get far enough down a sleeve to hoot.
+- The right home chord is found, and a lullaby keeps to its bars and its scale.
+- In ABC, the right notes repeat, in the right order, and each has the right pitch and length. Keys,
+  accidentals, chords, ties and repeats are compared with a plain model on generated tunes, a book's
+  defaults on generated books, and every key with its mode's scale.
+- ABC's music isn't taken for a field. That's tried with every letter, before generated music.
+- A tune that's typed back gives the same WAV, a WAV has just the samples for its `--length`, and
+  the counts on standard error are right. These are tried on examples.
+- The plan for a `--length` is that of the tune typed out with a closing rest, on generated tunes.
+- An advised length is written as M:SS, and reads back the same.
 
-That a WAV has just the samples for its `--length`, and the counts on standard error, are tested on
-examples. Its plan is compared with that of the tune typed out with a closing rest, on generated
-tunes.
-
+All of turning the heads' movements into sound is only tested, and so is everything that you hear.
 Every pitch, in every temper and knit, is tested to brighten on its way out of the wool. The tests
 measure the sound of some chosen tunes and seeds for these:
 
@@ -175,6 +212,7 @@ measure the sound of some chosen tunes and seeds for these:
 
 Each sample is also checked to fit in 16 bits as it's written.
 
-slow/longest.sh, with the built program's path in `PROGRAM`, has six hours sung in three minutes.
+Three slow scripts try the longest WAVs, and are run by hand with the built program's path in
+`PROGRAM`. slow/longest.sh has six hours sung, which takes about three minutes.
 slow/longest_abc.sh does that from ABC, and checks that the WAV is the typed tune's.
 slow/longest_fill.sh fills `--length 360:00` with one quick note, and checks the WAV's size.

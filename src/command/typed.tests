@@ -2,6 +2,25 @@
 import server/scenarios { CommandResult, read_file_bytes, run_command }
 import ../main { refusal_of, with_tool }
 
+test "README.md's first example says and saves what it shows" with scenarios {
+  said = """
+    One pullover in airy lace, one neck, 6 heads.
+      C4  Mitten, who is grumbly, has 3 notes.
+      D4  Clement, who is grumbly, has 2 notes.
+      E4  Mabel, who is proud, has 2 notes.
+      F4  Little Osbert, who is dreamy, has 2 notes.
+      G4  Little Fennel, who is proud, has 3 notes.
+      A4  Little Agnes, who is bashful, has 2 notes.
+    The sleeves get 2 visits.
+    The tune: C4 C4 G4 G4 A4 A4 G4:2 F4 F4 E4 E4 D4 D4 C4:2
+    """
+  with_tool(() => {
+    ran = run_command("'C C G G A A G:2 | F F E E D D C:2' --knit lace -o twinkle.wav")
+    expect ran == CommandResult { stderr: "{said}\n" }
+    expect read_file_bytes("twinkle.wav")?.size == 4_801_580
+  })
+}
+
 test "a tune may be one argument or several" with scenarios {
   with_tool(() => {
     expect run_command("c e g:2").stderr.contains("C4 E4 G4:2")
